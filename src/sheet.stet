@@ -1,0 +1,84 @@
+// The grid that both sides write on, and the two directions that it's read in.
+
+import arrays
+
+pub const line_size = 6
+
+// What a square holds until a letter is written in it.
+pub const blank: u8 = '.'
+
+pub type Letter = u8 where 'A' <= it <= 'Z'
+
+// The number of a row or a column, from the top or the left.
+pub type Position = Int where 0 <= it < line_size
+
+// A row from left to right, or a column from top to bottom. Each item is a Letter or `blank`.
+pub type Line = [u8; line_size]
+
+// A direction also names the writer who scores in it.
+pub table Direction | title: Str {
+  across            | "Across"
+  down              | "Down"
+}
+
+pub table Direction.other(self) -> Direction {
+  :across => :down
+  :down   => :across
+}
+
+pub data Square { row: Position, column: Position }
+
+// Returns the number of the line that runs through this square in a direction.
+pub fn Square.line(self, direction: Direction) -> Position {
+  match direction {
+    :across => @row
+    :down => @column
+  }
+}
+
+// Returns how far this square is along that line.
+pub fn Square.offset(self, direction: Direction) -> Position { @line(direction.other()) }
+
+pub type Sheet { rows: [Line; line_size] }
+
+pub fn Sheet.new() -> Sheet { Sheet { rows: [[blank; line_size]; line_size] } }
+
+pub fn Sheet.at(self, square: Square) -> u8 { @rows[square.row][square.column] }
+
+// This is the only way to change a sheet.
+pub fn Sheet.write(edit self, square: Square, letter: Letter) {
+  proved require @at(square) == blank
+  claim every other: Square {
+    @at(other) == if other == square { letter } else { (old self).at(other) }
+  }
+
+  @rows[square.row][square.column] = letter
+}
+
+pub fn Sheet.line(self, direction: Direction, number: Position) -> Line {
+  claim every at: Position {
+    result[at] == match direction {
+      :across => @at(Square { row: number, column: at })
+      :down => @at(Square { row: at, column: number })
+    }
+  }
+
+  match direction {
+    :across => @rows[number]
+    :down => arrays.map(@rows, row => row[number])
+  }
+}
+
+// Returns the empty squares in reading order.
+pub fn Sheet.empty_squares(self) -> List<Square> {
+  var squares = List<Square>()
+  for row in 0..line_size {
+    for column in 0..line_size {
+      if @rows[row][column] == blank { squares.push(Square { row, column }) }
+    }
+  }
+
+  squares
+}
+
+pub fn Sheet.is_full(self) -> Bool { @rows.all(row => not row.has(blank)) }
