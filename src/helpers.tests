@@ -1,5 +1,6 @@
 // Short ways to set up a position, for the tests of several modules.
 import ./sheet { Letter, Line, Sheet, Square, blank, line_size }
+import ./word_list { WordList }
 
 // Pads the text with empty squares.
 pub fn line_of(text: Str) -> Line {
@@ -22,3 +23,5 @@ pub fn sheet_of(rows: Str) -> Sheet {
 
   drawn
 }
+
+pub fn list_of(words: Str) -> WordList { WordList.parse(words) else panic("no playable word") }

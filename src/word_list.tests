@@ -1,0 +1,32 @@
+import ./helpers { list_of }
+
+fn WordList.text(self) -> Text { @words.map(word => word.utf8_lossy()).join(" ") }
+
+test "case, order, repeats and the kind of white space don't matter" {
+  list = list_of("\u{feff}dog\r\nCat\n\n  cat\tox DOG")
+  expect list.text() == "CAT DOG OX"
+  expect list.skipped == 0
+}
+
+test "an entry that can't be written is skipped whole" {
+  list = list_of("a at letter letters it's café x-ray r2d2 c.t")
+  expect list.text() == "AT LETTER"
+  expect list.skipped == 7
+}
+
+test "a part of a word isn't a word" {
+  list = list_of("cart")
+  expect list.has("CART")
+  expect not list.has(each("CAR", "ART", "CARTS", "TRAC", "CART.", ""))
+}
+
+test "a list needs a playable word" {
+  expect WordList.parse(each("", " \n", "a I correspondence")) is none
+}
+
+test "any bytes can be read as a list" (text: List<u8>) {
+  expect list_of("at {text.utf8_lossy()}").has("AT")
+  if WordList.parse(text) is some(list) {
+    expect list.words.all(word => text.upper_ascii().contains(word))
+  }
+}
