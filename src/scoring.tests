@@ -1,0 +1,69 @@
+import ./helpers { line_of, list_of, sheet_of }
+
+// Returns the scoring words and their total, as in "CAT DOG 6".
+fn scored(text: Str, words: Str) -> Text {
+  reading = best_reading(line_of(text), list_of(words))
+  (reading.spans.map(span => "{text[span.start..span.end]} ").join("")) + "{reading.points}"
+}
+
+test "longer words are worth more" {
+  expect scored("PLANET", "an") == "AN 1"
+  expect scored("PLANET", "an net") == "NET 3"
+  expect scored("PLANET", "an net plan") == "PLAN 6"
+  expect scored("PLANET", "an net plan plane") == "PLANE 10"
+  expect scored("PLANET", "an net plan plane planet") == "PLANET 15"
+}
+
+test "words may touch, and the same word may score twice" {
+  expect scored("CATDOG", "cat dog at do") == "CAT DOG 6"
+  expect scored("ATATAT", "at") == "AT AT AT 3"
+}
+
+test "no square serves two words of a line" {
+  expect scored("CATEN", "cat ten") == "CAT 3"
+  expect scored("ATONES", "at to ones") == "AT ONES 7"
+}
+
+test "taking the first word that fits isn't always best" {
+  expect scored("ASTONE", "as stone to") == "STONE 10"
+}
+
+test "a word isn't read backward or over a gap" {
+  expect scored(each("TAC", "CA.T", "C.T", ""), "cat") == "0"
+}
+
+test "each side scores only in its own direction" {
+  list = list_of("cat cows")
+  expect score(sheet_of("CAT O W S"), :across, list) == 3
+  expect score(sheet_of("CAT O W S"), :down, list) == 6
+}
+
+test "a word doesn't run on into the next line" {
+  expect score(sheet_of("....CA T"), each(Direction.all), list_of("cat")) == 0
+}
+
+// Tries every way to cut the line into pieces, where a piece scores if it's a word.
+fn slow_points(line: Str, words: [Text]) -> Int {
+  var best = 0
+  for size in 1..=line.size {
+    first = if words.has(line[..size]) { size * (size - 1) / 2 } else { 0 }
+    best = max(best, first + slow_points(line[size..], words))
+  }
+
+  best
+}
+
+// With only two letters, generated words often overlap.
+type Mark = a | b
+type Word = List<Mark> where 2 <= it.size <= 6
+
+fn spelled(marks: [Mark]) -> Text { marks.map(mark => mark.name).join("").upper_ascii() }
+
+test "a line scores as much as the best way to cut it" (first: Word, more: List<Word>) {
+  words = [spelled(first)] + more.map(word => spelled(word))
+  list = list_of(words.join(" "))
+  for code in 0..729 {
+    text = code.to_radix(3, 6).replace("0", ".").replace("1", "A").replace("2", "B")
+    expect best_reading(line_of(text), list).points == slow_points(text, words)
+  }
+}
