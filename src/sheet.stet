@@ -9,6 +9,10 @@ pub const blank: u8 = '.'
 
 pub type Letter = u8 where 'A' <= it <= 'Z'
 
+pub fn spelled(letters: [Letter], separator: Str = "") -> Text {
+  letters.map(letter => "{Char(letter)}").join(separator)
+}
+
 // The number of a row or a column, from the top or the left.
 pub type Position = Int where 0 <= it < line_size
 

@@ -1,0 +1,60 @@
+// A game in progress: the sheet, whose turn it is, and the tiles that are hidden.
+import random
+import ./sheet { Direction, Letter, Sheet, Square, blank }
+import ./tiles { TileSet }
+
+pub const rack_size = 7
+
+pub type Rack = [Letter; rack_size]
+pub data Move { square: Square, letter: Letter }
+pub type Refusal = square_taken | not_in_rack
+
+// The racks and the bag are private. A writer gets their own rack from `view`.
+pub type Game {
+  pub readonly sheet: Sheet,
+  pub readonly turn: Direction,
+  across_rack: Rack,
+  down_rack: Rack,
+  bag: List<Letter>,
+}
+
+// All that one writer knows about a game.
+pub data View { sheet: Sheet, direction: Direction, rack: Rack }
+
+// The same tiles and seed always give the same deal.
+pub fn Game.deal(set: TileSet, seed: Int) -> Game {
+  var bag = set.letters(), rng = random.new(seed)
+  rng.shuffle(edit bag)
+  across_rack = draw_rack(edit bag)
+  down_rack = draw_rack(edit bag)
+  Game { sheet: Sheet.new(), turn: :across, across_rack, down_rack, bag }
+}
+
+fn draw(edit bag: List<Letter>) -> Letter {
+  bag.pop() else panic("a set has more tiles than two racks and a sheet can hold")
+}
+
+fn draw_rack(edit bag: List<Letter>) -> Rack {
+  var rack: Rack = ['A'; rack_size]
+  for edit tile in rack { tile = draw(edit bag) }
+  rack
+}
+
+pub fn Game.view(self, direction: Direction) -> View {
+  rack = match direction {
+    :across => @across_rack
+    :down => @down_rack
+  }
+
+  View { sheet: @sheet, direction, rack }
+}
+
+// Plays for the writer whose turn it is, and refills their rack.
+pub fn Game.play(edit self, move: Move) {
+  if @sheet.at(move.square) != blank { fail Refusal.square_taken }
+  edit rack = if @turn == :across { @across_rack } else { @down_rack }
+  slot = rack.find(move.letter) else fail Refusal.not_in_rack
+  rack[slot] = draw(edit @bag)
+  @sheet.write(move.square, move.letter)
+  @turn = @turn.other()
+}

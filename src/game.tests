@@ -1,0 +1,51 @@
+import ./helpers { list_of }
+
+fn sample_tiles() -> TileSet {
+  TileSet.for_list(list_of("quick brown foxes jump over lazy dogs"))
+}
+
+fn Game.all_tiles(self) -> List<u8> {
+  var found = List<u8>()
+  for number in 0..6 {
+    found.extend(@sheet.line(:across, number).filter(byte => byte != blank))
+  }
+
+  concat([found, @across_rack, @down_rack, @bag]).sorted()
+}
+
+test "a seed repeats its deal, and another seed gives another" {
+  expect Game.deal(sample_tiles(), 7) == Game.deal(sample_tiles(), 7)
+  expect Game.deal(sample_tiles(), 7).bag != Game.deal(sample_tiles(), 8).bag
+}
+
+test "a refused move changes nothing" {
+  var game = Game.deal(TileSet.for_list(list_of("aa")), 1)
+  corner = Square { row: 0, column: 0 }
+  game.play(Move { square: corner, letter: 'A' })
+
+  before = game
+  expect game.play(Move { square: corner, letter: 'A' }) fails :square_taken
+  expect game.play(Move { square: Square { row: 5, column: 5 }, letter: 'B' }) fails :not_in_rack
+  expect game == before
+}
+
+test "a letter from the other writer's rack is refused" {
+  var game = Game.deal(sample_tiles(), each(0..5))
+  letter =
+    game.down_rack.first_where(tile => not game.across_rack.has(tile)) else panic("no letter")
+  expect game.play(Move { square: Square { row: 0, column: 0 }, letter }) fails :not_in_rack
+}
+
+test "the writers alternate for 36 turns, and no tile is made or lost" (seed: Int) {
+  var game = Game.deal(sample_tiles(), seed), rng = random.new(seed)
+  for turn in 0..36 {
+    expect game.turn == if turn % 2 == 0 { Direction.across } else { Direction.down }
+    square = rng.choice(game.sheet.empty_squares()) else panic("the sheet filled early")
+    letter = game.view(game.turn).rack[rng.below(rack_size)]
+    game.play(Move { square, letter })
+    expect game.sheet.at(square) == letter
+    expect game.all_tiles() == sample_tiles().letters()
+  }
+
+  expect game.sheet.is_full()
+}

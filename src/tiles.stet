@@ -1,0 +1,34 @@
+// The set of tiles that a game is played with.
+import arrays
+import ./sheet { Letter }
+import ./word_list { WordList }
+
+pub const alphabet_size = 26
+
+// Each letter's share is rounded up, so a set can have a few more tiles than this.
+const min_set_size = 100
+
+// How many tiles there are of each letter, from A to Z.
+pub type TileSet { counts: [Size; alphabet_size] }
+
+// The letters are as common as they are in the list's words, so that any list can be played.
+pub fn TileSet.for_list(list: WordList) -> TileSet {
+  var uses = [0; alphabet_size]
+  for word in list.words {
+    for letter in word { uses[letter - 'A'] += 1 }
+  }
+
+  total = uses.sum()
+  TileSet { counts: arrays.map(uses, count => (count * min_set_size).ceil_div(total)) }
+}
+
+pub fn TileSet.count(self, letter: Letter) -> Size { @counts[letter - 'A'] }
+
+pub fn TileSet.size(self) -> Int { @counts.sum() }
+
+// Returns every tile, in alphabetical order.
+pub fn TileSet.letters(self) -> List<Letter> {
+  var letters = List<Letter>()
+  for letter in u8('A')..='Z' { letters.grow_by(@count(letter), letter) }
+  letters
+}

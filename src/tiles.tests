@@ -1,0 +1,21 @@
+import ./helpers { list_of }
+import ./sheet { spelled }
+
+test "the tiles follow the list's letters" {
+  set = TileSet.for_list(list_of("noon"))
+  expect spelled(set.letters()) == "N".repeat(50) + "O".repeat(50)
+}
+
+test "even the rarest letter gets a tile" {
+  words = "ABCDEFGHIJKLMNOP".chars.map(letter => "{letter}EEEEE E{letter}EEEE").join(" ")
+  expect TileSet.for_list(list_of("{words} ze")).count('Z') == 1
+}
+
+type Word = List<Letter> where 2 <= it.size <= 6
+
+test "any list gives at least 100 tiles" (first: Word, more: List<Word>) {
+  words = ([first] + more).map(word => spelled(word))
+  set = TileSet.for_list(list_of(words.join(" ")))
+  expect 100 <= set.size() < 126
+  expect set.letters().size == set.size()
+}
