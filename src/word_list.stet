@@ -33,3 +33,10 @@ pub fn WordList.parse(text: [u8]) -> WordList? {
 fn without_byte_order_mark(text: [u8]) -> [u8] { text.strip_prefix("\u{feff}") else text }
 
 pub fn WordList.has(self, word: [u8]) -> Bool { @words.has(word) }
+
+const built_in_text: [u8] = embed "words.txt"
+
+// Everyday English with its plurals and tenses, in both American and British spellings.
+pub fn WordList.built_in() -> WordList {
+  WordList.parse(built_in_text) else panic("words.txt has playable words")
+}

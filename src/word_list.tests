@@ -30,3 +30,10 @@ test "any bytes can be read as a list" (text: List<u8>) {
     expect list.words.all(word => text.upper_ascii().contains(word))
   }
 }
+
+test "every built-in word is playable, and is listed once" {
+  list = WordList.built_in()
+  expect list.skipped == 0
+  expect list.words.size == built_in_text.words().count()
+  expect ["OX", "INK", "PENS", "WROTE", "LETTER", "COLOR", "COLOUR"].all(word => list.has(word))
+}
