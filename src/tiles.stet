@@ -26,6 +26,9 @@ pub fn TileSet.count(self, letter: Letter) -> Size { @counts[letter - 'A'] }
 
 pub fn TileSet.size(self) -> Int { @counts.sum() }
 
+// Returns the chance that a tile from the full set has this letter.
+pub fn TileSet.share(self, letter: Letter) -> F64 { F64(@count(letter)) / F64(@size()) }
+
 // Returns every tile, in alphabetical order.
 pub fn TileSet.letters(self) -> List<Letter> {
   var letters = List<Letter>()

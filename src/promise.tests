@@ -1,0 +1,66 @@
+import ./helpers { line_of, list_of, sheet_of }
+import ./scoring { best_reading }
+
+fn index_of(words: Str) -> Index {
+  list = list_of(words)
+  Index.new(list, TileSet.for_list(list))
+}
+
+test "a line is worth more as its word gets closer" {
+  index = index_of("letter sheet cross down")
+  prospects = ["L", "LET", "LETT.R", "LETTER"].map(text => index.prospect(line_of(text)))
+  expect prospects.is_sorted()
+  expect prospects[0] > 0.0 and prospects[2] < 15.0 and prospects[3] == 15.0
+  expect index.prospect(line_of("LETTXR")) == 0.0
+}
+
+test "a gap that more letters can fill is worth more" {
+  index = index_of("cat cot cut dog")
+  expect index.prospect(line_of("C.TXXX")) > index.prospect(line_of("D.GXXX"))
+}
+
+test "a square can hold promise for one side and none for the other" {
+  index = index_of("cat")
+  drawn = sheet_of("C.T .X")
+  gap = Square { row: 0, column: 1 }
+  expect index.promise(drawn, gap, :across) is some(gain) and 1.0 < gain < 3.0
+  expect index.promise(drawn, gap, :down) is none
+}
+
+// With only two letters, generated words often overlap.
+type Mark = a | b
+type Word = List<Mark> where 2 <= it.size <= 6
+
+fn texts_of(words: [Word]) -> List<Text> {
+  words.map(word => word.map(mark => mark.name).join("").upper_ascii())
+}
+
+fn could_cover(word: Str, line: Str, at: Int) -> Bool {
+  for start in 0..=line.size - word.size {
+    var fits = start <= at < start + word.size
+    for offset, letter in word.bytes {
+      if line[start + offset] != '.' and line[start + offset] != letter { fits = false }
+    }
+
+    if fits { return true }
+  }
+
+  false
+}
+
+test "the index agrees with a search of the list" (first: Word, more: List<Word>) {
+  words = texts_of([first] + more)
+  list = list_of(words.join(" "))
+  index = index_of(words.join(" "))
+  for code in 0..729 {
+    text = code.to_radix(3, 6).replace("0", ".").replace("1", "A").replace("2", "B")
+    line = line_of(text)
+    if not line.has(blank) {
+      expect index.prospect(line) == F64(best_reading(line, list).points)
+    }
+
+    for at in 0..6 {
+      expect index.is_open(line, at) == words.any(word => could_cover(word, text, at))
+    }
+  }
+}
