@@ -7,10 +7,10 @@ import ./word_list { WordList, min_word_size }
 
 // These two were tuned by playing the computer against itself.
 // The chance that a writer gets to fill a square before the opponent spoils it.
-const keep_chance = 0.6
+const keep_chance = 0.45
 
 // A writer chooses each letter, which is as good as this many draws from the bag.
-const draws_per_square = 5.0
+const draws_per_square = 3.5
 
 // A pattern is a run of squares, some of which may be empty, such as "C.T". Its key has five bits
 // for each square, after a leading 1 that keeps patterns of different sizes apart.

@@ -86,3 +86,7 @@ pub fn Sheet.empty_squares(self) -> List<Square> {
 }
 
 pub fn Sheet.is_full(self) -> Bool { @rows.all(row => not row.has(blank)) }
+
+pub fn Sheet.count(self, letter: Letter) -> Int {
+  @rows.sum(row => row.count(byte => byte == letter))
+}

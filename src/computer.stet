@@ -1,0 +1,107 @@
+// Chooses the computer's moves. It's given a View, and never a Game, so it can't see the other rack
+// or the bag.
+import ./game { Move, View, rack_size }
+import ./promise { Index }
+import ./sheet { Direction, Letter, Sheet, Square }
+import ./tiles { TileSet }
+import ./word_list { WordList }
+
+pub type Level =
+  | gentle  // only builds its own words
+  | steady  // spoils yours too, when it's worth a turn
+  | sharp   // plays only to win, and thinks about your reply
+
+// Two writers who spoil all that they can leave few long words, so the steady level holds back.
+const steady_spite = 0.4
+
+// How many of its most promising moves the sharp level looks beyond.
+const shortlist_size = 10
+
+pub type Computer { level: Level, pub readonly index: Index, tiles: TileSet }
+
+pub fn Computer.new(level: Level, list: WordList) -> Computer {
+  tiles = TileSet.for_list(list)
+  Computer { level, index: Index.new(list, tiles), tiles }
+}
+
+// Returns none if the sheet is full.
+pub fn Computer.choose(self, view: View) -> Move? {
+  moves = legal_moves(view)
+  match @level {
+    :gentle => moves.max_by(move => @gain(view.sheet, move, view.direction))
+    :steady => moves.max_by(move => @advantage(view.sheet, move, view.direction, steady_spite))
+    :sharp => {
+      ranked = moves.sorted_by(move => -@advantage(view.sheet, move, view.direction))
+      ranked.first_items(shortlist_size).max_by(move => {
+        @advantage(view.sheet, move, view.direction) - @expected_reply(view, move)
+      })
+    }
+  }
+}
+
+fn legal_moves(view: View) -> List<Move> {
+  var moves = List<Move>()
+  for square in view.sheet.empty_squares() {
+    for letter in view.rack { moves.push_unique(Move { square, letter }) }
+  }
+
+  moves
+}
+
+// Returns what a move adds to one side's prospects. It's negative if the move spoils a line.
+fn Computer.gain(self, sheet: Sheet, move: Move, direction: Direction) -> F64 {
+  line = sheet.line(direction, move.square.line(direction))
+  @index.prospect_with(line, move.square.offset(direction), move.letter) - @index.prospect(line)
+}
+
+// `spite` is what a point of the opponent's is worth, beside one of the mover's own.
+fn Computer.advantage(
+  self,
+  sheet: Sheet,
+  move: Move,
+  direction: Direction,
+  spite: F64 = 1.0,
+) -> F64 {
+  @gain(sheet, move, direction) - spite * @gain(sheet, move, direction.other())
+}
+
+// The best that the opponent could do with a letter, and how many unseen tiles have it.
+data Threat { advantage: F64, tiles: Int }
+
+// Returns the advantage of the opponent's best reply, on average over every rack that they could
+// have.
+fn Computer.expected_reply(self, view: View, move: Move) -> F64 {
+  var after = view.sheet, threats = List<Threat>()
+  after.write(move.square, move.letter)
+  squares = after.empty_squares()
+  for letter in u8('A')..='Z' {
+    replies =
+      squares.map(square => @advantage(after, Move { square, letter }, view.direction.other()))
+    advantage = replies.max() else return 0.0  // The move filled the sheet.
+    threats.push(Threat { advantage, tiles: @unseen(view, letter) })
+  }
+
+  expected_best(threats)
+}
+
+// Counts the tiles of a letter that are in the bag or the opponent's rack.
+fn Computer.unseen(self, view: View, letter: Letter) -> Int {
+  @tiles.count(letter) - view.sheet.count(letter) - view.rack.count(tile => tile == letter)
+}
+
+// Returns the average of the best threat in a rack that's drawn from all of the threats' tiles.
+fn expected_best(take threats: List<Threat>) -> F64 {
+  threats.sort_by(threat => -threat.advantage)
+  var tiles_left = threats.sum(threat => threat.tiles), holds_no_better = 1.0, expected = 0.0
+  for threat in threats {
+    for _ in 0..threat.tiles {
+      holds_tile = F64(rack_size) / F64(tiles_left)
+      expected += holds_no_better * holds_tile * threat.advantage
+      if tiles_left == rack_size { return expected }  // The rack has to hold this tile.
+      holds_no_better *= 1.0 - holds_tile
+      tiles_left -= 1
+    }
+  }
+
+  panic("the opponent's rack is among the unseen tiles")
+}

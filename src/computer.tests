@@ -1,0 +1,75 @@
+import ./game { Game, Rack }
+import ./helpers { list_of, sheet_of }
+import ./scoring { score }
+import ./sheet { spelled }
+
+fn rack_of(letters: Str) -> Rack {
+  var rack: Rack = ['A'; rack_size]
+  for at, letter in letters.bytes { rack[at] = letter }
+  rack
+}
+
+fn move_at(row: Int, column: Int, letter: Letter) -> Move {
+  Move { square: Square { row, column }, letter }
+}
+
+test "it finishes a word in its own direction" {
+  computer = Computer.new(each(Level.all), list_of("cart dog fuzzy"))
+  drawn = sheet_of("CAR A R")
+  rack = rack_of("DOGFUTY")
+  expect computer.choose(View { sheet: drawn, direction: :across, rack }) == move_at(0, 3, 'T')
+  expect computer.choose(View { sheet: drawn, direction: :down, rack }) == move_at(3, 0, 'T')
+}
+
+test "it spoils a long word, unless it's gentle" {
+  level = each(Level.all)
+  view = View { sheet: sheet_of(". . LET.ER"), direction: :down, rack: rack_of("DOGFUZY") }
+  move = Computer.new(level, list_of("letter dog fuzzy")).choose(view) else panic("no move")
+  expect (move.square == Square { row: 2, column: 3 }) == (level != :gentle)
+}
+
+test "the expected reply is the average over every rack" {
+  // Of the 36 racks from nine tiles, 28 have the best tile, 7 more have the next, and 1 has
+  // neither.
+  threats = [
+    Threat { advantage: -1.0, tiles: 7 },
+    Threat { advantage: 9.0, tiles: 1 },
+    Threat { advantage: 50.0, tiles: 0 },
+    Threat { advantage: 4.0, tiles: 1 },
+  ]
+  expect (expected_best(copy threats) - (28.0 * 9.0 + 7.0 * 4.0 - 1.0) / 36.0).abs() < 1e-9
+}
+
+// Returns how many points Across wins by. Game.play fails if a move is illegal.
+fn margin(across: Computer, down: Computer, list: WordList, seed: Int) -> Int {
+  var game = Game.deal(TileSet.for_list(list), seed)
+  for _ in 0..36 {
+    view = game.view(game.turn)
+    chosen = if game.turn == :across { across.choose(view) } else { down.choose(view) }
+    game.play(chosen else panic("no move"))
+  }
+
+  expect across.choose(game.view(:across)) is none
+  score(game.sheet, :across, list) - score(game.sheet, :down, list)
+}
+
+type Word = List<Letter> where 2 <= it.size <= 6
+
+test "it finishes a game with any list" (word: Word, level: Level, seed: Int) {
+  set_time_limit(120s)
+  list = list_of(spelled(word))
+  _ = margin(Computer.new(level, list), Computer.new(:gentle, list), list, seed)
+}
+
+test "each level beats the one below it" {
+  set_time_limit(120s)
+  list = WordList.built_in()
+  [gentle, steady, sharp] = Level.all.map(level => Computer.new(level, list)) else panic("levels")
+  var steady_lead = 0, sharp_lead = 0
+  for seed in 0..8 {
+    steady_lead += margin(steady, gentle, list, seed) - margin(gentle, steady, list, seed)
+    sharp_lead += margin(sharp, steady, list, seed) - margin(steady, sharp, list, seed)
+  }
+
+  expect steady_lead > 0 and sharp_lead > 0
+}
