@@ -1,0 +1,36 @@
+import ./helpers { list_of, sheet_of }
+
+fn sample_list() -> WordList { list_of("cat at cows ox toe") }
+
+test "the sheet is shown with both readings" {
+  drawn = sheet_of("CATXAT O.O W.E S....Z")
+  expect readings(drawn, Square { row: 3, column: 5 }, :down, sample_list()) == """
+        a  b  c  d  e  f      Across (computer)         Down (you)
+      +------------------+
+    1 | C  A  T  X  A  T |    1  CAT x AT       4       a  COWS ..        6
+    2 | O  .  O  .  .  . |    2  o.o...                 b  a.....
+    3 | W  .  E  .  .  . |    3  w.e...                 c  TOE ...        3
+    4 | S  .  .  .  . [Z]|    4  s....z                 d  x.....
+    5 | .  .  .  .  .  . |    5  ......                 e  a.....
+    6 | .  .  .  .  .  . |    6  ......                 f  t..z..
+      +------------------+    Total             4       Total             9
+    """
+}
+
+test "the verdict reads both ways, and names the winner" {
+  drawn = sheet_of("CATXAT O.O W.E S")
+  expect verdict(drawn, :down, sample_list()) == """
+    Read across, the letter says "Cat at."
+    Read down, it says "Cows, toe."
+    You win, 9 to 4.
+    """
+  expect verdict(drawn, :across, sample_list()).ends_with("The computer wins, 9 to 4.")
+}
+
+test "a sheet with no words is a draw" {
+  expect verdict(sheet_of("ZZZ"), :across, sample_list()) == """
+    Read across, the letter says nothing.
+    Read down, it says nothing.
+    It's a draw, at 0 each.
+    """
+}
