@@ -1,0 +1,39 @@
+// Reads what the player types.
+import ./game { Move }
+import ./sheet { Letter, Position, Square }
+
+pub type Command = write(Move) | sheet | help | quit
+
+pub table Mistake | message: Str {
+  unknown         | "Type a square and a letter, such as c4 e, or type help."
+  off_sheet       | "That's off the sheet. Columns are a to f, and rows are 1 to 6."
+}
+
+// Case and extra white space are ignored.
+pub fn Command.parse(line: [u8]) -> Command {
+  words = line.upper_ascii().utf8_lossy().words().map(word => "{word}")
+  match words {
+    [] | ["SHEET"] => :sheet
+    ["HELP"] | ["?"] => :help
+    ["QUIT"] => :quit
+    else => :write(parse_move(words.join("")))
+  }
+}
+
+// The square may come before or after the letter, as in C4E or EC4.
+fn parse_move(text: Str) -> Move {
+  [first, second, third] = text.bytes else fail Mistake.unknown
+  (column, row, tile) = if second.is_digit() {
+    (first, second, third)
+  } else {
+    (second, third, first)
+  }
+
+  letter = Letter.of(tile) else fail Mistake.unknown
+  if not row.is_digit() or not column.is_letter() { fail Mistake.unknown }
+  Move { square: Square { row: position(row, '1'), column: position(column, 'A') }, letter }
+}
+
+fn position(name: u8, first_name: u8) -> Position {
+  Position.of(Int(name) - Int(first_name)) else fail Mistake.off_sheet
+}
