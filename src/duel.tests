@@ -1,0 +1,71 @@
+import ./helpers { list_of }
+import ./sheet { blank }
+
+fn small_duel(you: Direction, level: Level, seed: Int) -> Duel {
+  var duel = Duel.new(list_of("at to ten net note tone atone letter"), you, level, seed)
+  _ = duel.begin()
+  duel
+}
+
+fn Duel.letters_written(self) -> Int { 36 - @game.sheet.empty_squares().size }
+
+// Types a legal move, which the number chooses.
+fn Duel.type_a_move(edit self, choice: Size) -> Text {
+  squares = @game.sheet.empty_squares()
+  letter = @game.view(@you).rack[choice % 7]
+  @respond("{display.square_name(squares[choice % squares.size])} {Char(letter)}")
+}
+
+test "Across writes first, whoever that is" {
+  expect small_duel(:across, :steady, 1).letters_written() == 0
+  expect small_duel(:down, :steady, 1).letters_written() == 1
+}
+
+test "a mistake is explained, and doesn't cost the turn" {
+  var duel = Duel.new(list_of("aa"), :across, :steady, 1)
+  expect duel.respond("a1 a").starts_with("The computer writes A at ")
+
+  before = duel.game
+  expect duel.respond("a1 a") == "a1 is taken, and a letter never changes."
+  expect duel.respond("f6 b") == "You have no B."
+  expect duel.respond("g6 a").starts_with("That's off the sheet.")
+  expect duel.respond("pass").starts_with("Type a square and a letter")
+  expect duel.game == before
+}
+
+test "a game ends after 18 moves each, with a verdict" {
+  var duel = small_duel(each(Direction.all), each(Level.all), 3)
+  for turn in 1..=18 {
+    expect not duel.is_over() and duel.game.turn == duel.you
+    expect duel.type_a_move(turn * 5).contains("Read across") == (turn == 18)
+  }
+
+  expect duel.is_over() and duel.letters_written() == 36
+}
+
+type Typed = legal_move(u8) | any_move(Move) | noise(List<u8>)
+
+test "nothing that's typed changes a placed letter" (
+  you: Direction,
+  seed: Int,
+  lines: List<Typed>,
+) {
+  var duel = small_duel(you, :steady, seed)
+  for typed in lines {
+    if duel.is_over() { break }
+    before = duel.game.sheet
+    _ = match typed {
+      :legal_move(choice) => duel.type_a_move(choice)
+      :any_move(move) => duel.respond("{display.square_name(move.square)} {Char(move.letter)}")
+      :noise(bytes) => duel.respond(bytes)
+    }
+
+    expect duel.is_over() or duel.game.turn == you
+    for row in 0..6 {
+      for column in 0..6 {
+        square = Square { row, column }
+        expect before.at(square) == blank or duel.game.sheet.at(square) == before.at(square)
+      }
+    }
+  }
+}
