@@ -2,7 +2,7 @@
 import ./game { Move }
 import ./sheet { Letter, Position, Square }
 
-pub type Command = write(Move) | sheet | help | quit
+pub type Command = write(Move) | sheet | promise | help | quit
 
 pub table Mistake | message: Str {
   unknown         | "Type a square and a letter, such as c4 e, or type help."
@@ -14,6 +14,7 @@ pub fn Command.parse(line: [u8]) -> Command {
   words = line.upper_ascii().utf8_lossy().words().map(word => "{word}")
   match words {
     [] | ["SHEET"] => :sheet
+    ["PROMISE"] => :promise
     ["HELP"] | ["?"] => :help
     ["QUIT"] => :quit
     else => :write(parse_move(words.join("")))

@@ -12,6 +12,7 @@ test "every square is read back from its name" (square: Square, letter: Letter) 
 test "the other commands" {
   expect Command.parse(each("", "  ", "sheet")) == :sheet
   expect Command.parse(each("help", "?")) == :help
+  expect Command.parse("promise") == :promise
   expect Command.parse("Quit") == :quit
 }
 

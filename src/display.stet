@@ -1,6 +1,7 @@
 // Draws the sheet and its readings as lines of text.
+import ./promise { Index }
 import ./scoring { Reading, best_reading, score }
-import ./sheet { Direction, Line, Position, Sheet, Square, line_size }
+import ./sheet { Direction, Line, Position, Sheet, Square, blank, line_size }
 import ./word_list { WordList }
 
 const panel_width = 24
@@ -89,6 +90,33 @@ pub fn readings(sheet: Sheet, latest: Square?, you: Direction, list: WordList) -
     reading_panel(sheet, :across, you, list),
     reading_panel(sheet, :down, you, list),
   ])
+}
+
+fn promise_mark(promise: F64?) -> Text {
+  gain = promise else return " - "
+  points = gain.round().to_int() else panic("a line's prospect is a finite number")
+  if points == 0 { " . " } else { "{points} ".pad_start(3) }
+}
+
+fn promise_panel(sheet: Sheet, direction: Direction, you: Direction, index: Index) -> List<Text> {
+  ["   {heading(direction, you)}"] + grid(square => {
+    letter = sheet.at(square)
+    if letter == blank {
+      promise_mark(index.promise(sheet, square, direction))
+    } else {
+      " {Char(letter)} "
+    }
+  })
+}
+
+// Shows what each empty square may still be worth to each side.
+pub fn promise_maps(sheet: Sheet, you: Direction, index: Index) -> Text {
+  """
+    {side_by_side(Direction.all.map(direction => promise_panel(sheet, direction, you, index)))}
+
+    A number is about how many points the ideal letter there would add to that side's hopes.
+    A dot is less than half a point, and a dash means that no word can use the square any more.
+    """
 }
 
 // Reads out a side's words like a note, with a comma for each new line.

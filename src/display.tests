@@ -1,4 +1,5 @@
 import ./helpers { list_of, sheet_of }
+import ./tiles { TileSet }
 
 fn sample_list() -> WordList { list_of("cat at cows ox toe") }
 
@@ -33,4 +34,16 @@ test "a sheet with no words is a draw" {
     Read down, it says nothing.
     It's a draw, at 0 each.
     """
+}
+
+test "the promise maps show each side's hopes and dead squares" {
+  list = list_of("letter cat")
+  shown = promise_maps(sheet_of("LET.ER ..X"), :across, Index.new(list, TileSet.for_list(list)))
+  expect shown.starts_with("""
+       Across (you)              Down (computer)
+        a  b  c  d  e  f          a  b  c  d  e  f
+      +------------------+      +------------------+
+    1 | L  E  T 11  E  R |    1 | L  E  T  .  E  R |
+    2 | -  -  X  .  .  . |    2 | .  .  X  .  .  . |
+    """)
 }

@@ -16,6 +16,7 @@ const help = """
 
     c4 e        write E in column c, row 4
     sheet       show the sheet and the scores
+    promise     show which squares still hold promise for each side
     help        show this page
     quit        leave the sheet unfinished
   """
@@ -47,6 +48,7 @@ pub fn Duel.respond(edit self, line: [u8]) -> Text {
   match command {
     :write(move) => @write(move)
     :sheet => @position()
+    :promise => display.promise_maps(@game.sheet, @you, @computer.index)
     :help => help
     :quit => @quit()
   }
