@@ -1,8 +1,15 @@
 // Reads what the player types.
 import ./game { Move }
-import ./sheet { Letter, Position, Square }
+import ./sheet { Direction, Letter, Position, Square }
 
-pub type Command = write(Move) | sheet | promise | help | quit
+pub type Command =
+  | write(Move)
+  | sheet
+  | promise
+  | check(Text)
+  | fits(Direction, Position)
+  | help
+  | quit
 
 pub table Mistake | message: Str {
   unknown         | "Type a square and a letter, such as c4 e, or type help."
@@ -15,9 +22,19 @@ pub fn Command.parse(line: [u8]) -> Command {
   match words {
     [] | ["SHEET"] => :sheet
     ["PROMISE"] => :promise
+    ["CHECK", word] => :check(word)
+    ["FITS", name] => parse_fits(name)
     ["HELP"] | ["?"] => :help
     ["QUIT"] => :quit
     else => :write(parse_move(words.join("")))
+  }
+}
+
+fn parse_fits(text: Str) -> Command {
+  match text.bytes {
+    [row] if row.is_digit() => :fits(:across, position(row, '1'))
+    [column] if column.is_letter() => :fits(:down, position(column, 'A'))
+    else => fail Mistake.unknown
   }
 }
 

@@ -13,13 +13,16 @@ test "the other commands" {
   expect Command.parse(each("", "  ", "sheet")) == :sheet
   expect Command.parse(each("help", "?")) == :help
   expect Command.parse("promise") == :promise
+  expect Command.parse("check Ink") == :check("INK")
+  expect Command.parse("fits 6") == :fits(:across, 5)
+  expect Command.parse("fits b") == :fits(:down, 1)
   expect Command.parse("Quit") == :quit
 }
 
 test "mistakes" {
-  expect Command.parse(each("g1 e", "a7 e", "a0 e", "e z9")) fails :off_sheet
+  expect Command.parse(each("g1 e", "a7 e", "a0 e", "e z9", "fits 7", "fits g")) fails :off_sheet
   expect Command.parse(
-    each("c4", "cat", "c4 ee", "c4 .", "c4 é", "44 e", "quit now")
+    each("c4", "cat", "c4 ee", "c4 .", "c4 é", "44 e", "quit now", "check", "fits c4")
   ) fails :unknown
 }
 

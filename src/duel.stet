@@ -4,6 +4,7 @@ import ./command { Command }
 import ./computer { Computer, Level }
 import ./display
 import ./game { Game, Move }
+import ./lookup
 import ./sheet { Direction, Square, spelled }
 import ./tiles { TileSet }
 import ./word_list { WordList }
@@ -17,6 +18,8 @@ const help = """
     c4 e        write E in column c, row 4
     sheet       show the sheet and the scores
     promise     show which squares still hold promise for each side
+    fits 4      list words that would improve row 4, or with a letter, a column
+    check ink   ask whether a word is in the list
     help        show this page
     quit        leave the sheet unfinished
   """
@@ -49,6 +52,8 @@ pub fn Duel.respond(edit self, line: [u8]) -> Text {
     :write(move) => @write(move)
     :sheet => @position()
     :promise => display.promise_maps(@game.sheet, @you, @computer.index)
+    :check(word) => lookup.check(word, @list)
+    :fits(direction, number) => lookup.fits(@game.sheet.line(direction, number), @list)
     :help => help
     :quit => @quit()
   }

@@ -33,6 +33,13 @@ test "a mistake is explained, and doesn't cost the turn" {
   expect duel.game == before
 }
 
+test "asking about the sheet or the list doesn't cost the turn" {
+  var duel = small_duel(:down, :steady, 1)
+  before = duel.game
+  _ = duel.respond(each("sheet", "promise", "fits 1", "fits a", "check ten", "help"))
+  expect duel.game == before and not duel.is_over()
+}
+
 test "a game ends after 18 moves each, with a verdict" {
   var duel = small_duel(each(Direction.all), each(Level.all), 3)
   for turn in 1..=18 {
