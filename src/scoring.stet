@@ -1,6 +1,6 @@
 // Scores a line by its best set of nonoverlapping words, and a sheet by its lines.
 import ./sheet { Direction, Line, Sheet, line_size }
-import ./word_list { WordList, min_word_size }
+import ./word_list { WordList }
 
 // A place between two squares of a line, or at one of its ends.
 pub type Edge = Int where 0 <= it <= line_size
@@ -23,26 +23,116 @@ pub fn Span.points(self) -> Int { word_points(@end - @start) }
 // The words that score in a line, in order, and their total.
 pub data Reading { spans: List<Span> = [], points: Int = 0 }
 
+// The rules in the terms that the claims use. They don't share the code's table of points.
+spec fn worth(span: Span) -> Int { (span.end - span.start) * (span.end - span.start - 1) / 2 }
+spec fn total_worth(spans: [Span]) -> Int { spans.sum(span => worth(span)) }
+
+// Each span is a listed word, and ends before the next one starts.
+spec fn is_word_set(spans: [Span], line: Line, list: WordList) -> Bool {
+  (every span in spans { list.words.has(line[span.start..span.end]) })
+    and every i in 1..spans.size { spans[i - 1].end <= spans[i].start }
+}
+
+spec fn ends_by(spans: [Span], edge: Int) -> Bool {
+  every span in spans { span.end <= edge }
+}
+
+spec fn reads_up_to(reading: Reading, edge: Int, line: Line, list: WordList) -> Bool {
+  is_word_set(reading.spans, line, list)
+    and ends_by(reading.spans, edge)
+    and reading.points == total_worth(reading.spans)
+}
+
+// Returns what the squares from start to end add as one piece, which is 0 unless they're a word.
+spec fn piece_worth(start: Int, end: Int, line: Line, list: WordList) -> Int {
+  if 0 <= start < end <= line_size and list.words.has(line[start..end]) {
+    worth(Span { start, end })
+  } else {
+    0
+  }
+}
+
+// No entry of the table can be improved by adding one piece to an earlier entry.
+spec fn is_settled(best: [Reading], line: Line, list: WordList) -> Bool {
+  every end in 0..best.size {
+    every start in 0..end {
+      best[start].points + piece_worth(start, end, line, list) <= best[end].points
+    }
+  }
+}
+
+proof fn nothing_beats(best: [Reading], spans: [Span], edge: Edge, line: Line, list: WordList) {
+  require best.size == line_size + 1, best[0].points == 0, is_settled(best, line, list)
+  claim if is_word_set(spans, line, list) and ends_by(spans, edge) {
+    total_worth(spans) <= best[edge].points
+  }
+
+  if spans.last() is some(last) {
+    nothing_beats(best, spans[..spans.size - 1], last.start, line, list)
+  }
+}
+
 pub fn best_reading(line: Line, list: WordList) -> Reading {
+  // Only listed words score, and they don't overlap.
+  claim is_word_set(result.spans, line, list) and result.points == total_worth(result.spans)
+
+  // No other set of words would score more.
+  claim every other: [Span] {
+    if is_word_set(other, line, list) { total_worth(other) <= result.points }
+  }
+
   // best[n] is the best reading of the first n squares.
   var best: List<Reading> = [Reading {}]
-  for end in 1..=line_size {
-    var winner = best[end - 1]
-    for start in 0..=end - min_word_size {
-      span = Span { start, end }
-      points = best[start].points + span.points()
-      if points > winner.points and list.has(line[start..end]) {
-        winner = Reading { spans: best[start].spans + [span], points }
-      }
-    }
+  for end in 1..line_size + 1 {
+    invariant best.size == end and best[0].points == 0 and is_settled(best, line, list)
+    invariant every edge in 0..end { reads_up_to(best[edge], edge, line, list) }
 
-    best.push(winner)
+    best.push(best_up_to(best, line, list))
+  }
+
+  prove every other: [Span] {
+    if is_word_set(other, line, list) { total_worth(other) <= best[line_size].points }
+  } by {
+    nothing_beats(best, other, line_size, line, list)
   }
 
   best[line_size]
 }
 
+// Given the best readings of each shorter start of the line, returns the best with one more square.
+fn best_up_to(shorter: [Reading], line: Line, list: WordList) -> Reading {
+  proved require 1 <= shorter.size <= line_size
+  proved require every edge in 0..shorter.size { reads_up_to(shorter[edge], edge, line, list) }
+  claim reads_up_to(result, shorter.size, line, list)
+  claim every start in 0..shorter.size {
+    shorter[start].points + piece_worth(start, shorter.size, line, list) <= result.points
+  }
+
+  end = shorter.size
+  var winner = shorter[end - 1]
+  for start in 0..end {
+    invariant reads_up_to(winner, end, line, list)
+    invariant every tried in 0..start {
+      shorter[tried].points + piece_worth(tried, end, line, list) <= winner.points
+    }
+
+    var rival = shorter[start]
+    if list.has(line[start..end]) { rival.add(Span { start, end }) }
+    if rival.points > winner.points { winner = rival }
+  }
+
+  winner
+}
+
+fn Reading.add(edit self, span: Span) {
+  @spans.push(span)
+  @points += span.points()
+}
+
 pub fn score(sheet: Sheet, direction: Direction, list: WordList) -> Int {
+  claim result == range_list(0, line_size)
+    .sum(number => best_reading(sheet.line(direction, number), list).points)
+
   var total = 0
   for number in 0..line_size {
     total += best_reading(sheet.line(direction, number), list).points
