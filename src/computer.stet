@@ -2,7 +2,7 @@
 // or the bag.
 import ./game { Move, View, rack_size }
 import ./promise { Index }
-import ./sheet { Direction, Letter, Sheet, Square }
+import ./sheet { Direction, Letter, Sheet, Square, blank }
 import ./tiles { TileSet }
 import ./word_list { WordList }
 
@@ -26,6 +26,9 @@ pub fn Computer.new(level: Level, list: WordList) -> Computer {
 
 // Returns none if the sheet is full.
 pub fn Computer.choose(self, view: View) -> Move? {
+  claim (result is none) == view.sheet.is_full()
+  claim if result is some(move) { view.allows(move) }
+
   moves = legal_moves(view)
   match @level {
     :gentle => moves.max_by(move => @gain(view.sheet, move, view.direction))
@@ -40,6 +43,9 @@ pub fn Computer.choose(self, view: View) -> Move? {
 }
 
 fn legal_moves(view: View) -> List<Move> {
+  claim result.is_empty() == view.sheet.is_full()
+  claim every move in result { view.allows(move) }
+
   var moves = List<Move>()
   for square in view.sheet.empty_squares() {
     for letter in view.rack { moves.push_unique(Move { square, letter }) }
@@ -71,6 +77,8 @@ data Threat { advantage: F64, tiles: Int }
 // Returns the advantage of the opponent's best reply, on average over every rack that they could
 // have.
 fn Computer.expected_reply(self, view: View, move: Move) -> F64 {
+  require view.sheet.at(move.square) == blank
+
   var after = view.sheet, threats = List<Threat>()
   after.write(move.square, move.letter)
   squares = after.empty_squares()

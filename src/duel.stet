@@ -32,6 +32,7 @@ pub type Duel {
   latest: Square? = none,
   has_quit: Bool = false,
 }
+  claim every method { @game.sheet.keeps_letters_of(old @game.sheet) }
 
 pub fn Duel.new(take list: WordList, you: Direction, level: Level, seed: Int) -> Duel {
   game = Game.deal(TileSet.for_list(list), seed)
@@ -40,13 +41,20 @@ pub fn Duel.new(take list: WordList, you: Direction, level: Level, seed: Int) ->
 
 pub fn Duel.is_over(self) -> Bool { @has_quit or @game.sheet.is_full() }
 
+spec fn Duel.awaits_player(self) -> Bool { @game.turn == @you or @game.sheet.is_full() }
+
 // Explains the game, and lets the computer write if it goes first.
 pub fn Duel.begin(edit self) -> Text {
+  claim @awaits_player()
+
   paragraphs([help, "You score {@you.name}.", @let_computer_write(), @position()])
 }
 
 // Carries out a line that the player typed, and returns what to show them.
 pub fn Duel.respond(edit self, line: [u8]) -> Text {
+  // The computer answers each move at once, so the player never writes with the computer's rack.
+  claim if (old self).awaits_player() { @awaits_player() }
+
   command = Command.parse(line) catch mistake { return mistake.message }
   match command {
     :write(move) => @write(move)
@@ -82,6 +90,12 @@ fn Duel.write(edit self, move: Move) -> Text {
 
 // This is the only place where the computer is told anything about the game.
 fn Duel.computer_move(self) -> Move? { @computer.choose(@game.view(@you.other())) }
+
+// The computer's move depends on nothing in the game but its own view of it.
+pub proof fn computer_uses_only_its_view(duel: Duel, other_game: Game) {
+  require other_game.view(duel.you.other()) == duel.game.view(duel.you.other())
+  claim duel.computer_move() == Duel { ..duel, game: other_game }.computer_move()
+}
 
 // Plays the computer's move if it has one, and says what it was.
 fn Duel.let_computer_write(edit self) -> Text {

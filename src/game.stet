@@ -21,6 +21,10 @@ pub type Game {
 // All that one writer knows about a game.
 pub data View { sheet: Sheet, direction: Direction, rack: Rack }
 
+pub spec fn View.allows(self, move: Move) -> Bool {
+  @sheet.at(move.square) == blank and @rack.has(move.letter)
+}
+
 // The same tiles and seed always give the same deal.
 pub fn Game.deal(set: TileSet, seed: Int) -> Game {
   var bag = set.letters(), rng = random.new(seed)
@@ -51,10 +55,32 @@ pub fn Game.view(self, direction: Direction) -> View {
 
 // Plays for the writer whose turn it is, and refills their rack.
 pub fn Game.play(edit self, move: Move) {
+  // Exactly the legal moves are accepted, and a refused one costs nothing.
+  claim succeeds == (old self).view(old @turn).allows(move)
+  claim if fails { identical(self, old self) }
+
+  // A move writes that one letter, passes the turn, and leaves the other writer's rack alone.
+  claim if succeeds {
+    @turn != old @turn
+      and @view(@turn).rack == (old self).view(@turn).rack
+      and every square: Square {
+        @sheet.at(square)
+          == if square == move.square { move.letter } else { (old @sheet).at(square) }
+      }
+  }
+
+  claim @sheet.keeps_letters_of(old @sheet)
+
   if @sheet.at(move.square) != blank { fail Refusal.square_taken }
   edit rack = if @turn == :across { @across_rack } else { @down_rack }
   slot = rack.find(move.letter) else fail Refusal.not_in_rack
   rack[slot] = draw(edit @bag)
   @sheet.write(move.square, move.letter)
   @turn = @turn.other()
+}
+
+// A writer's view is the same whatever the other rack and the bag hold.
+pub proof fn hidden_tiles_stay_hidden(game: Game, other_rack: Rack, bag: List<Letter>) {
+  claim game.view(:across) == Game { ..game, down_rack: other_rack, bag }.view(:across)
+  claim game.view(:down) == Game { ..game, across_rack: other_rack, bag }.view(:down)
 }

@@ -75,6 +75,8 @@ pub fn Sheet.line(self, direction: Direction, number: Position) -> Line {
 
 // Returns the empty squares in reading order.
 pub fn Sheet.empty_squares(self) -> List<Square> {
+  claim every square: Square { result.has(square) == (@at(square) == blank) }
+
   var squares = List<Square>()
   for row in 0..line_size {
     for column in 0..line_size {
@@ -85,7 +87,14 @@ pub fn Sheet.empty_squares(self) -> List<Square> {
   squares
 }
 
-pub fn Sheet.is_full(self) -> Bool { @rows.all(row => not row.has(blank)) }
+pub fn Sheet.is_full(self) -> Bool { @empty_squares().is_empty() }
+
+// Every letter of the earlier sheet is still in its place.
+pub spec fn Sheet.keeps_letters_of(self, earlier: Sheet) -> Bool {
+  every square: Square {
+    earlier.at(square) == blank or @at(square) == earlier.at(square)
+  }
+}
 
 pub fn Sheet.count(self, letter: Letter) -> Int {
   @rows.sum(row => row.count(byte => byte == letter))
