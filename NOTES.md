@@ -18,3 +18,17 @@ SPEC.md is a brief, so these were decided here. The owner may want them otherwis
 5. We take turns, each writing one letter from our own rack, and a refused move costs me nothing.
 6. The computer never sees my rack.
 7. The computer always has a legal move, so every game can be finished.
+
+## Other rules that a player would notice
+- A rack is refilled after every move. Nobody can pass or exchange tiles.
+- The bag has 100 to 125 tiles, in proportion to the letters of the list's playable words. Every
+  letter that those use has at least one tile, and no other letter has any.
+- A word may score more than once, even in one line. Equal totals are a draw.
+- If several sets of words tie for a line's best score, just one of them is shown.
+- Case is ignored, in a list and in what's typed. An entry that isn't 2 to 6 letters from A to Z is
+  skipped, and the opening lines say how many were.
+- A list that can't be read or has no playable word, or a wrong option, exits with 2 before play.
+- Quitting, or the end of the input, leaves the game without a winner, and exits with 0.
+- A move may also be typed as `e c4` or `c4e`, and an empty line shows the sheet.
+- The computer uses no chance: the same seed, list, options and moves give the same game.
+- `promise`, `fits` and `check` cost no turn, and don't look at either rack.
