@@ -52,7 +52,7 @@ spec fn piece_worth(start: Int, end: Int, line: Line, list: WordList) -> Int {
   }
 }
 
-// No entry of the table can be improved by adding one piece to an earlier entry.
+// No entry of `best` can be improved by adding one piece to an earlier entry.
 spec fn is_settled(best: [Reading], line: Line, list: WordList) -> Bool {
   every end in 0..best.size {
     every start in 0..end {
@@ -61,6 +61,7 @@ spec fn is_settled(best: [Reading], line: Line, list: WordList) -> Bool {
   }
 }
 
+// Takes the words off the end one at a time. Each is a piece that `best` has already allowed for.
 proof fn nothing_beats(best: [Reading], spans: [Span], edge: Edge, line: Line, list: WordList) {
   require best.size == line_size + 1, best[0].points == 0, is_settled(best, line, list)
   claim if is_word_set(spans, line, list) and ends_by(spans, edge) {
@@ -85,6 +86,8 @@ pub fn best_reading(line: Line, list: WordList) -> Reading {
   var best: List<Reading> = [Reading {}]
   for end in 1..line_size + 1 {
     invariant best.size == end and best[0].points == 0 and is_settled(best, line, list)
+
+    // Each entry is a real reading, so the last one's points are a score that words can reach.
     invariant every edge in 0..end { reads_up_to(best[edge], edge, line, list) }
 
     best.push(best_up_to(best, line, list))
