@@ -1,7 +1,5 @@
 // The grid that both sides write on, and the two directions that it's read in.
 
-import arrays
-
 pub const line_size = 6
 
 // What a square holds until a letter is written in it.
@@ -67,10 +65,10 @@ pub fn Sheet.line(self, direction: Direction, number: Position) -> Line {
     }
   }
 
-  match direction {
-    :across => @rows[number]
-    :down => arrays.map(@rows, row => row[number])
-  }
+  if direction == :across { return @rows[number] }
+  var column = [blank; line_size]
+  for row in 0..line_size { column[row] = @rows[row][number] }
+  column
 }
 
 // Returns the empty squares in reading order.

@@ -1,5 +1,4 @@
 // The set of tiles that a game is played with.
-import arrays
 import ./sheet { Letter }
 import ./word_list { WordList }
 
@@ -19,7 +18,9 @@ pub fn TileSet.for_list(list: WordList) -> TileSet {
   }
 
   total = uses.sum()
-  TileSet { counts: arrays.map(uses, count => (count * min_set_size).ceil_div(total)) }
+  var counts: [Size; alphabet_size] = [0; alphabet_size]
+  for at, count in uses { counts[at] = (count * min_set_size).ceil_div(total) }
+  TileSet { counts }
 }
 
 pub fn TileSet.count(self, letter: Letter) -> Size { @counts[letter - 'A'] }
