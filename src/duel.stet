@@ -3,7 +3,7 @@
 import ./command { Command }
 import ./computer { Computer, Level }
 import ./display
-import ./game { Game, Move }
+import ./game { Game, Move, View }
 import ./lookup
 import ./sheet { Direction, Square, spelled }
 import ./tiles { TileSet }
@@ -33,19 +33,50 @@ pub type Duel {
   has_quit: Bool = false,
 }
   claim every method { @game.sheet.keeps_letters_of(old @game.sheet) }
+  // The list and the sides stay as they were agreed, and the computer learns nothing as it plays.
+  claim every method {
+    identical(@list, old @list) and @you == old @you and identical(@computer, old @computer)
+  }
 
 pub fn Duel.new(take list: WordList, you: Direction, level: Level, seed: Int) -> Duel {
+  claim identical(result.list, old list) and result.you == you
+
+  // The computer isn't told the seed or the deal.
+  claim identical(result.computer, Computer.new(level, old list))
+
   game = Game.deal(TileSet.for_list(list), seed)
   Duel { computer: Computer.new(level, list), list, game, you }
 }
 
 pub fn Duel.is_over(self) -> Bool { @has_quit or @game.sheet.is_full() }
 
-spec fn Duel.awaits_player(self) -> Bool { @game.turn == @you or @game.sheet.is_full() }
+pub spec fn Duel.awaits_player(self) -> Bool { @game.turn == @you or @game.sheet.is_full() }
+
+spec fn Duel.computer_view(self) -> View { @game.view(@you.other()) }
+
+spec fn Duel.accepts(self, move: Move) -> Bool { @game.view(@you).allows(move) }
+
+// The sheet is the one in the view, with the chosen move added if there is one.
+spec fn Duel.has_played(self, chosen: Move?, view: View) -> Bool {
+  @game.sheet == if chosen is some(move) { view.after(move).sheet } else { view.sheet }
+}
+
+spec fn Duel.has_answered(self, move: Move, earlier: Duel) -> Bool {
+  view = earlier.computer_view().after(move)
+  @has_played(earlier.computer.choose(view), view)
+}
 
 // Explains the game, and lets the computer write if it goes first.
 pub fn Duel.begin(edit self) -> Text {
   claim @awaits_player()
+
+  // The computer's opening is the move that it chooses from its own view.
+  spec view = (old self).computer_view()
+  claim if old @game.turn == @you {
+    @game == old @game
+  } else {
+    @has_played(@computer.choose(view), view)
+  }
 
   paragraphs([help, "You score {@you.name}.", @let_computer_write(), @position()])
 }
@@ -53,7 +84,16 @@ pub fn Duel.begin(edit self) -> Text {
 // Carries out a line that the player typed, and returns what to show them.
 pub fn Duel.respond(edit self, line: [u8]) -> Text {
   // The computer answers each move at once, so the player never writes with the computer's rack.
-  claim if (old self).awaits_player() { @awaits_player() }
+  proved require @awaits_player()
+  claim @awaits_player()
+
+  // A legal move is written as it was typed. The only other letter that's added is the one that the
+  // computer chooses from that sheet and its own rack. Any other line leaves the game as it was.
+  claim if Command.parse(line) returns :write(move) and (old self).accepts(move) {
+    @has_answered(move, old self)
+  } else {
+    @game == old @game
+  }
 
   command = Command.parse(line) catch mistake { return mistake.message }
   match command {
@@ -77,6 +117,9 @@ pub fn Duel.prompt(self) -> Text {
 }
 
 fn Duel.write(edit self, move: Move) -> Text {
+  proved require @awaits_player()
+  claim if (old self).accepts(move) { @has_answered(move, old self) } else { @game == old @game }
+
   @game.play(move) catch refusal {
     return match refusal {
       :square_taken => "{display.square_name(move.square)} is taken, and a letter never changes."

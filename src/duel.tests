@@ -9,12 +9,17 @@ fn small_duel(you: Direction, level: Level, seed: Int) -> Duel {
 
 fn Duel.letters_written(self) -> Int { 36 - @game.sheet.empty_squares().size }
 
-// Types a legal move, which the number chooses.
-fn Duel.type_a_move(edit self, choice: Size) -> Text {
+// Returns one of the player's legal moves, which the number chooses.
+fn Duel.legal_move(self, choice: Size) -> Move {
   squares = @game.sheet.empty_squares()
-  letter = @game.view(@you).rack[choice % 7]
-  @respond("{display.square_name(squares[choice % squares.size])} {Char(letter)}")
+  Move { square: squares[choice % squares.size], letter: @game.view(@you).rack[choice % 7] }
 }
+
+fn Duel.type_move(edit self, move: Move) -> Text {
+  @respond("{display.square_name(move.square)} {Char(move.letter)}")
+}
+
+fn Duel.type_a_move(edit self, choice: Size) -> Text { @type_move(@legal_move(choice)) }
 
 test "Across writes first, whoever that is" {
   expect small_duel(:across, :steady, 1).letters_written() == 0
@@ -50,6 +55,25 @@ test "a game ends after 18 moves each, with a verdict" {
   expect duel.is_over() and duel.letters_written() == 36
 }
 
+test "the computer plays and announces the move that it would choose from its view alone" {
+  level = each(Level.all)
+  var duel = small_duel(each(Direction.all), level, 2)
+  stranger = Computer.new(level, duel.list)
+  for _ in 0..17 {
+    var game = copy duel.game
+    game.play(duel.legal_move(3))
+    expected = stranger.choose(game.view(game.turn)) else panic("no move")
+    game.play(expected)
+
+    reply = duel.type_move(duel.legal_move(3))
+    letter = Char(expected.letter)
+    expect duel.game == game
+    expect reply.lines()[0]
+      == "The computer writes {letter} at {display.square_name(expected.square)}."
+    expect reply.ends_with(display.readings(game.sheet, expected.square, duel.you, duel.list))
+  }
+}
+
 type Typed = legal_move(u8) | any_move(Move) | noise(List<u8>)
 
 test "nothing that's typed changes a placed letter" (
@@ -63,7 +87,7 @@ test "nothing that's typed changes a placed letter" (
     before = duel.game.sheet
     _ = match typed {
       :legal_move(choice) => duel.type_a_move(choice)
-      :any_move(move) => duel.respond("{display.square_name(move.square)} {Char(move.letter)}")
+      :any_move(move) => duel.type_move(move)
       :noise(bytes) => duel.respond(bytes)
     }
 

@@ -25,6 +25,11 @@ pub spec fn View.allows(self, move: Move) -> Bool {
   @sheet.at(move.square) == blank and @rack.has(move.letter)
 }
 
+// The view once the other writer has made a move.
+pub spec fn View.after(self, move: Move) -> View {
+  View { ..self, sheet: @sheet.with_letter(move.square, move.letter) }
+}
+
 // The same tiles and seed always give the same deal.
 pub fn Game.deal(set: TileSet, seed: Int) -> Game {
   var bag = set.letters(), rng = random.new(seed)

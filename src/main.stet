@@ -3,11 +3,15 @@ import cli
 import io
 import ./computer { Level }
 import ./duel { Duel }
+import ./game { Game }
 import ./sheet { Direction }
 import ./word_list { WordList }
 
 // A seed that the program picks is below this, so that it's easy to type again.
 const fresh_seed_limit = 1_000_000_000
+
+// Every move goes through one of these two, whose claims say what the computer plays.
+claim never uses Game.play except [Duel.begin, Duel.respond]
 
 // Plays The Crossed Letter, a word duel on one sheet, against the computer.
 data Options {
@@ -38,6 +42,8 @@ fn converse(take duel: Duel) {
   var input = io.stdin()
   Console.print("\n{duel.begin()}")
   while not duel.is_over() {
+    invariant duel.awaits_player()
+
     Console.print("\n{duel.prompt()}")
     reply = if input.read_line() is some(line) { duel.respond(line) } else { duel.quit() }
     Console.print("\n{reply}")

@@ -47,9 +47,16 @@ pub fn Sheet.new() -> Sheet { Sheet { rows: [[blank; line_size]; line_size] } }
 
 pub fn Sheet.at(self, square: Square) -> u8 { @rows[square.row][square.column] }
 
+pub spec fn Sheet.with_letter(self, square: Square, letter: Letter) -> Sheet {
+  var rows = @rows
+  rows[square.row][square.column] = letter
+  Sheet { rows }
+}
+
 // This is the only way to change a sheet.
 pub fn Sheet.write(edit self, square: Square, letter: Letter) {
   proved require @at(square) == blank
+  claim self == (old self).with_letter(square, letter)
   claim every other: Square {
     @at(other) == if other == square { letter } else { (old self).at(other) }
   }
