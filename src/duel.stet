@@ -1,11 +1,13 @@
 // A game between the player and the computer, as a conversation: a line comes in, and text goes
 // out.
+part secrecy
+
 import ./command { Command }
 import ./computer { Computer, Level }
 import ./display
 import ./game { Game, Move, View }
 import ./lookup
-import ./sheet { Direction, Square, spelled }
+import ./sheet { Direction, Sheet, Square, spelled }
 import ./tiles { TileSet }
 import ./word_list { WordList }
 
@@ -56,14 +58,13 @@ spec fn Duel.computer_view(self) -> View { @game.view(@you.other()) }
 
 spec fn Duel.accepts(self, move: Move) -> Bool { @game.view(@you).allows(move) }
 
-// The sheet is the one in the view, with the chosen move added if there is one.
-spec fn Duel.has_played(self, chosen: Move?, view: View) -> Bool {
-  @game.sheet == if chosen is some(move) { view.after(move).sheet } else { view.sheet }
+// The sheet once the computer has made the move that it chooses from a view, if there is one.
+spec fn sheet_with_choice(computer: Computer, view: View) -> Sheet {
+  if computer.choose(view) is some(move) { view.after(move).sheet } else { view.sheet }
 }
 
-spec fn Duel.has_answered(self, move: Move, earlier: Duel) -> Bool {
-  view = earlier.computer_view().after(move)
-  @has_played(earlier.computer.choose(view), view)
+spec fn Duel.sheet_with_answer(self, move: Move) -> Sheet {
+  sheet_with_choice(@computer, @computer_view().after(move))
 }
 
 // Explains the game, and lets the computer write if it goes first.
@@ -71,11 +72,10 @@ pub fn Duel.begin(edit self) -> Text {
   claim @awaits_player()
 
   // The computer's opening is the move that it chooses from its own view.
-  spec view = (old self).computer_view()
   claim if old @game.turn == @you {
     @game == old @game
   } else {
-    @has_played(@computer.choose(view), view)
+    @game.sheet == sheet_with_choice(@computer, (old self).computer_view())
   }
 
   paragraphs([help, "You score {@you.name}.", @let_computer_write(), @position()])
@@ -90,7 +90,7 @@ pub fn Duel.respond(edit self, line: [u8]) -> Text {
   // A legal move is written as it was typed. The only other letter that's added is the one that the
   // computer chooses from that sheet and its own rack. Any other line leaves the game as it was.
   claim if Command.parse(line) returns :write(move) and (old self).accepts(move) {
-    @has_answered(move, old self)
+    @game.sheet == (old self).sheet_with_answer(move)
   } else {
     @game == old @game
   }
@@ -118,7 +118,11 @@ pub fn Duel.prompt(self) -> Text {
 
 fn Duel.write(edit self, move: Move) -> Text {
   proved require @awaits_player()
-  claim if (old self).accepts(move) { @has_answered(move, old self) } else { @game == old @game }
+  claim if (old self).accepts(move) {
+    @game.sheet == (old self).sheet_with_answer(move)
+  } else {
+    @game == old @game
+  }
 
   @game.play(move) catch refusal {
     return match refusal {
@@ -133,12 +137,6 @@ fn Duel.write(edit self, move: Move) -> Text {
 
 // This is the only place where the computer is told anything about the game.
 fn Duel.computer_move(self) -> Move? { @computer.choose(@game.view(@you.other())) }
-
-// The computer's move depends on nothing in the game but its own view of it.
-pub proof fn computer_uses_only_its_view(duel: Duel, other_game: Game) {
-  require other_game.view(duel.you.other()) == duel.game.view(duel.you.other())
-  claim duel.computer_move() == Duel { ..duel, game: other_game }.computer_move()
-}
 
 // Plays the computer's move if it has one, and says what it was.
 fn Duel.let_computer_write(edit self) -> Text {

@@ -45,6 +45,16 @@ test "asking about the sheet or the list doesn't cost the turn" {
   expect duel.game == before and not duel.is_over()
 }
 
+test "a question gets the same answer whatever was dealt" {
+  question = each("sheet", "promise", "fits 1", "fits a", "check ten", "check toe", "help")
+  var duel = small_duel(:across, :steady, 1), other = small_duel(:across, :steady, each(2..5))
+  for direction in Direction.all {
+    expect duel.game.view(direction).rack.sorted() != other.game.view(direction).rack.sorted()
+  }
+
+  expect duel.respond(question) == other.respond(question)
+}
+
 test "a game ends after 18 moves each, with a verdict" {
   var duel = small_duel(each(Direction.all), each(Level.all), 3)
   for turn in 1..=18 {
