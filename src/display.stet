@@ -133,8 +133,17 @@ fn message(sheet: Sheet, direction: Direction, list: WordList) -> Text {
   "\"{text[..1].upper_ascii()}{text[1..]}.\""
 }
 
+// The text ends by giving the game to the higher total, or by calling equal totals a draw.
+pub spec fn names_winner(text: [u8], yours: Int, theirs: Int) -> Bool {
+  (if yours > theirs { text.ends_with("You win, {yours} to {theirs}.") })
+    and (if theirs > yours { text.ends_with("The computer wins, {theirs} to {yours}.") })
+    and (if yours == theirs { text.ends_with("It's a draw, at {yours} each.") })
+}
+
 // Reads out a finished sheet both ways, and names the winner.
 pub fn verdict(sheet: Sheet, you: Direction, list: WordList) -> Text {
+  claim names_winner(result, score(sheet, you, list), score(sheet, you.other(), list))
+
   yours = score(sheet, you, list)
   theirs = score(sheet, you.other(), list)
   outcome = if yours > theirs {

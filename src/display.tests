@@ -28,6 +28,11 @@ test "the verdict reads both ways, and names the winner" {
   expect verdict(drawn, :across, sample_list()).ends_with("The computer wins, 9 to 4.")
 }
 
+test "one point is enough to win" {
+  expect verdict(sheet_of("AT"), :across, sample_list()).ends_with("\nYou win, 1 to 0.")
+  expect verdict(sheet_of("AT"), :down, sample_list()).ends_with("\nThe computer wins, 1 to 0.")
+}
+
 test "a sheet with no words is a draw" {
   expect verdict(sheet_of("ZZZ"), :across, sample_list()) == """
     Read across, the letter says nothing.

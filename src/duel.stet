@@ -7,6 +7,7 @@ import ./computer { Computer, Level }
 import ./display
 import ./game { Game, Move, View }
 import ./lookup
+import ./scoring { score }
 import ./sheet { Direction, Sheet, Square, spelled }
 import ./tiles { TileSet }
 import ./word_list { WordList }
@@ -67,6 +68,12 @@ spec fn Duel.sheet_with_answer(self, move: Move) -> Sheet {
   sheet_with_choice(@computer, @computer_view().after(move))
 }
 
+spec fn Duel.names_winner(self, text: [u8]) -> Bool {
+  yours = score(@game.sheet, @you, @list)
+  theirs = score(@game.sheet, @you.other(), @list)
+  display.names_winner(text, yours, theirs)
+}
+
 // Explains the game, and lets the computer write if it goes first.
 pub fn Duel.begin(edit self) -> Text {
   claim @awaits_player()
@@ -94,6 +101,9 @@ pub fn Duel.respond(edit self, line: [u8]) -> Text {
   } else {
     @game == old @game
   }
+
+  // The move that finishes the sheet is answered with the right winner and both totals.
+  claim if @game.sheet != old @game.sheet and @game.sheet.is_full() { @names_winner(result) }
 
   command = Command.parse(line) catch mistake { return mistake.message }
   match command {
@@ -124,6 +134,8 @@ fn Duel.write(edit self, move: Move) -> Text {
     @game == old @game
   }
 
+  claim if @game.sheet != old @game.sheet and @game.sheet.is_full() { @names_winner(result) }
+
   @game.play(move) catch refusal {
     return match refusal {
       :square_taken => "{display.square_name(move.square)} is taken, and a letter never changes."
@@ -148,9 +160,15 @@ fn Duel.let_computer_write(edit self) -> Text {
 }
 
 fn Duel.position(self) -> Text {
+  claim if @game.sheet.is_full() { @names_winner(result) }
+
   shown = display.readings(@game.sheet, @latest, @you, @list)
   if not @game.sheet.is_full() { return shown }
   paragraphs([shown, display.verdict(@game.sheet, @you, @list)])
 }
 
-fn paragraphs(texts: [Text]) -> Text { texts.filter(text => not text.is_empty()).join("\n\n") }
+fn paragraphs(texts: [Text]) -> Text {
+  claim if texts.last() is some(last) { result.ends_with(last) }
+
+  texts.filter(text => not text.is_empty()).join("\n\n")
+}

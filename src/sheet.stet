@@ -28,6 +28,8 @@ pub table Direction.other(self) -> Direction {
   :down   => :across
 }
 
+claim every direction: Direction { direction.other() != direction }
+
 pub data Square { row: Position, column: Position }
 
 // Returns the number of the line that runs through this square in a direction.
