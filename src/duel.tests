@@ -1,4 +1,5 @@
 import ./helpers { list_of }
+import ./promise { Index }
 import ./sheet { blank }
 
 fn small_duel(you: Direction, level: Level, seed: Int) -> Duel {
@@ -53,6 +54,48 @@ test "a question gets the same answer whatever was dealt" {
   }
 
   expect duel.respond(question) == other.respond(question)
+}
+
+// Plays until 16 or 17 squares are filled.
+fn duel_in_progress(you: Direction) -> Duel {
+  var duel = small_duel(you, :steady, 4)
+  for turn in 0..8 { _ = duel.type_a_move(turn * 5) }
+  duel
+}
+
+test "the prompt shows the player's own rack, in order" {
+  you = each(Direction.all)
+  duel = duel_in_progress(you)
+  rack = duel.game.view(you).rack.sorted()
+  expect rack != duel.game.view(you.other()).rack.sorted()
+  expect duel.prompt() == "Your rack is {rack.map(tile => "{Char(tile)}").join(" ")}. Your move?"
+}
+
+test "fits looks at a row when given a number, and at a column when given a letter" {
+  var duel = duel_in_progress(each(Direction.all))
+  for number, letter in "abcdef".char_list() {
+    var row = [blank; 6], column = [blank; 6]
+    for at in 0..6 {
+      row[at] = duel.game.sheet.at(Square { row: number, column: at })
+      column[at] = duel.game.sheet.at(Square { row: at, column: number })
+    }
+
+    expect row != column
+    expect duel.respond("fits {number + 1}") == lookup.fits(row, duel.list)
+    expect duel.respond("fits {letter}") == lookup.fits(column, duel.list)
+  }
+}
+
+test "the other questions are answered from this duel's sheet, sides and list" {
+  you = each(Direction.all)
+  var duel = duel_in_progress(you)
+  drawn = duel.game.sheet
+  index = Index.new(duel.list, TileSet.for_list(duel.list))
+  expect duel.respond("promise") == display.promise_maps(drawn, you, index)
+  expect duel.respond(each("sheet", "")) == display.readings(drawn, duel.latest, you, duel.list)
+  expect duel.respond("check tone") == "TONE is in the list, and is worth 6 points."
+  expect duel.respond("check ink") == "INK isn't in the list."
+  expect duel.respond("help") == help
 }
 
 test "a game ends after 18 moves each, with a verdict" {
