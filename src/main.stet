@@ -13,6 +13,25 @@ const fresh_seed_limit = 1_000_000_000
 // Every move goes through one of these two, whose claims say what the computer plays.
 claim never uses Game.play except [Duel.begin, Duel.respond]
 
+// The duel has the side, level and list that were asked for, and the seed if one was given.
+claim before Duel.new(list, you, level, seed) {
+  any cli.read<Options>(_, _, _, _, _) returned options {
+    you == options.side
+      and level == options.level
+      and seed == (options.seed else seed)
+      and any read_list(file) returned agreed {
+        identical(file, options.words) and identical(list, agreed)
+      }
+  }
+}
+
+// The title gives the list, level and seed that are really played.
+claim before Duel.new(list, _, level, seed) {
+  any title(named_list, named_level, named_seed) returned _ {
+    identical(named_list, list) and named_level == level and named_seed == seed
+  }
+}
+
 // Plays The Crossed Letter, a word duel on one sheet, against the computer.
 data Options {
   side: Direction = :across,  // the direction that you score in; across writes first

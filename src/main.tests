@@ -1,8 +1,15 @@
 // These tests run the real main on a simulated machine.
 import server/scenarios { CommandResult, becomes_true, run_command, start_command }
+import ./helpers { list_of }
+
+const note_words = "at to ten net note tone atone letter"
 
 fn with_tool(scene: fn()) {
-  files = [("screams", "aa aaaaaa it's\n"), ("unplayable", "a correspondence\n")]
+  files = [
+    ("screams", "aa aaaaaa it's\n"),
+    ("unplayable", "a correspondence\n"),
+    ("notes", note_words),
+  ]
   scenarios.run(main, autostart: false, files: files.map(x => (x.0, x.1.bytes)), scene)
 }
 
@@ -37,6 +44,60 @@ test "the end of the input is the same as quitting, and a seed repeats a game" w
     result = run_command("--seed 5 --side down", input: "")
     expect result.exit_code == 0 and result.stdout.ends_with("The letter is left unfinished.\n")
     expect run_command("--seed 5 --side down", input: "quit\nhelp\n") == result
+  })
+}
+
+// Tries each of the list's letters in the first two rows. Some of these moves will be refused.
+fn opening_moves() -> List<Text> {
+  "a1 b1 c1 d1 e1 f1 a2 b2 c2 d2 e2 f2".words()
+    .list()
+    .flat_map(square => "aelnort".chars.map(letter => "{square} {letter}"))
+}
+
+fn play_opening(options: Str) -> Text {
+  run_command("--words notes {options}", input: opening_moves().join("\n")).stdout
+}
+
+// Returns what `play_opening` should print, without going through main.
+fn expected_opening(you: Direction, level: Level, seed: Int) -> Text {
+  var duel = Duel.new(list_of(note_words), you, level, seed)
+  var said: List<Text> = [
+    "THE CROSSED LETTER\nThe list has 8 words, the computer is {level.name}, and the seed is {seed}.",
+    duel.begin(),
+  ]
+  for line in opening_moves() + ["quit"] {
+    said.push(duel.prompt())
+    said.push(duel.respond(line))
+  }
+
+  said.join("\n\n") + "\n"
+}
+
+test "the side, level and seed that are asked for are printed and played" with scenarios {
+  with_tool(() => {
+    (you, level, seed) = (each(Direction.all), each(Level.all), each(0, 7, -3))
+    expect play_opening("--side {you.name} --level {level.name} --seed {seed}")
+      == expected_opening(you, level, seed)
+  })
+}
+
+fn printed_seed(output: Str) -> Int {
+  last_word = output.lines()[1].words().last() else panic("no title")
+  last_word.trim_suffix(".").to_int() else panic("no seed")
+}
+
+test "by default you play across against steady, with a fresh seed that's printed" with scenarios {
+  with_tool(() => {
+    output = play_opening("")
+    expect output == expected_opening(:across, :steady, printed_seed(output))
+    expect printed_seed(play_opening("")) != printed_seed(output)
+  })
+}
+
+test "a supplied list replaces the built-in one" with scenarios {
+  with_tool(() => {
+    expect run_command("", input: "check ink").stdout.contains("INK is in the list")
+    expect run_command("--words notes", input: "check ink").stdout.contains("INK isn't in the list")
   })
 }
 
