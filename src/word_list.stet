@@ -12,15 +12,39 @@ pub type WordList {
   claim not @words.is_empty()
   claim every word in @words { is_playable(word) }
 
+// The rule in the terms that the claims use. It doesn't share the code's limits.
+spec fn can_be_written(word: [u8]) -> Bool {
+  2 <= word.size <= 6 and every byte in word { 'A' <= byte <= 'Z' }
+}
+
+spec fn playable_in(entries: [[u8]]) -> [[u8]] {
+  entries.map(entry => entry.map(byte => byte.upper_ascii())).filter(word => can_be_written(word))
+}
+
 // Returns whether a word fits on the sheet and can be spelled with tiles.
 pub fn is_playable(word: [u8]) -> Bool {
+  claim result == can_be_written(word)
+
   min_word_size <= word.size <= line_size and word.all(byte => byte is 'A'..='Z')
 }
 
 // Reads words in either case, separated by white space. Returns none if no word is playable.
 pub fn WordList.parse(text: [u8]) -> WordList? {
+  // The list has just the entries that can be written, and the rest are counted as skipped.
+  spec entries = without_byte_order_mark(text).word_list()
+  spec wanted = playable_in(entries)
+  claim (result is none) == wanted.is_empty()
+  claim if result is some(list) {
+    (every word in list.words { wanted.has(word) })
+      and (every word in wanted { list.words.has(word) })
+      and list.skipped == entries.size - wanted.size
+  }
+
   var playable = List<List<u8>>(), skipped = 0
   for entry in without_byte_order_mark(text).words() {
+    invariant playable + playable_in(_rest.remaining()) == wanted
+    invariant playable.size + skipped + _rest.remaining().size == entries.size
+
     word = entry.upper_ascii()
     if is_playable(word) { playable.push(word) } else { skipped += 1 }
   }
