@@ -9,6 +9,7 @@ const min_set_size = 100
 
 // How many tiles there are of each letter, from A to Z.
 pub type TileSet { counts: [Size; alphabet_size] }
+  claim 100 <= @counts.sum() <= 125
 
 // The letters are as common as they are in the list's words, so that any list can be played.
 pub fn TileSet.for_list(list: WordList) -> TileSet {
@@ -19,7 +20,13 @@ pub fn TileSet.for_list(list: WordList) -> TileSet {
 
   total = uses.sum()
   var counts: [Size; alphabet_size] = [0; alphabet_size]
-  for at, count in uses { counts[at] = (count * min_set_size).ceil_div(total) }
+  for at, count in uses {
+    // Rounding up adds less than one tile to each letter's share.
+    invariant 0 <= counts[..at].sum() * total - uses[..at].sum() * min_set_size <= at * (total - 1)
+
+    counts[at] = (count * min_set_size).ceil_div(total)
+  }
+
   TileSet { counts }
 }
 
@@ -32,6 +39,8 @@ pub fn TileSet.share(self, letter: Letter) -> F64 { F64(@count(letter)) / F64(@s
 
 // Returns every tile, in alphabetical order.
 pub fn TileSet.letters(self) -> List<Letter> {
+  claim result.size == @size()
+
   var letters = List<Letter>()
   for letter in u8('A')..='Z' { letters.grow_by(@count(letter), letter) }
   letters

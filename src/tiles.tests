@@ -19,3 +19,13 @@ test "any list gives at least 100 tiles" (first: Word, more: List<Word>) {
   expect 100 <= set.size() < 126
   expect set.letters().size == set.size()
 }
+
+test "each letter has its share of 100 tiles, rounded up" (first: Word, more: List<Word>) {
+  list = list_of(([first] + more).map(word => spelled(word)).join(" "))
+  used = list.words.keys().join("")
+  tiles = TileSet.for_list(list).letters()
+  for letter in u8('A')..='Z' {
+    share = (100 * used.count(byte => byte == letter)).ceil_div(used.size)
+    expect tiles.count(tile => tile == letter) == share
+  }
+}
