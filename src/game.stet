@@ -17,6 +17,16 @@ pub type Game {
   down_rack: Rack,
   bag: List<Letter>,
 }
+  // The bag can refill a rack after every move that's left.
+  claim @bag.size >= @sheet.squares_with(blank)
+
+// How many tiles have this letter, wherever they are.
+pub spec fn Game.tiles_with(self, letter: Letter) -> Int {
+  @sheet.squares_with(letter)
+    + @across_rack.count_of(letter)
+    + @down_rack.count_of(letter)
+    + @bag.count_of(letter)
+}
 
 // All that one writer knows about a game.
 pub data View { sheet: Sheet, direction: Direction, rack: Rack }
@@ -32,6 +42,11 @@ pub spec fn View.after(self, move: Move) -> View {
 
 // The same tiles and seed always give the same deal.
 pub fn Game.deal(set: TileSet, seed: Int) -> Game {
+  // Across starts, on an empty sheet, and the game has just the set's tiles.
+  claim result.turn == :across and every square: Square { result.sheet.at(square) == blank }
+  claim every letter: Letter { result.tiles_with(letter) == set.count(letter) }
+  claim never panics
+
   var bag = set.letters(), rng = random.new(seed)
   rng.shuffle(edit bag)
   across_rack = draw_rack(edit bag)
@@ -44,8 +59,21 @@ fn draw(edit bag: List<Letter>) -> Letter {
 }
 
 fn draw_rack(edit bag: List<Letter>) -> Rack {
+  claim bag.size == old bag.size - rack_size
+  claim every letter: Letter {
+    result.count_of(letter) + bag.count_of(letter) == (old bag).count_of(letter)
+  }
+
   var rack: Rack = ['A'; rack_size]
-  for edit tile in rack { tile = draw(edit bag) }
+  for slot in 0..rack_size {
+    invariant bag.size == old bag.size - slot
+    invariant every letter: Letter {
+      rack[..slot].count_of(letter) + bag.count_of(letter) == (old bag).count_of(letter)
+    }
+
+    rack[slot] = draw(edit bag)
+  }
+
   rack
 }
 
@@ -76,6 +104,14 @@ pub fn Game.play(edit self, move: Move) {
 
   claim @sheet.keeps_letters_of(old @sheet)
 
+  // The rack is refilled from the bag, which never runs out, and no tile is made or lost.
+  claim if succeeds {
+    @bag.is_prefix_of(old @bag) and @bag.size == old @bag.size - 1
+  }
+
+  claim every letter: Letter { @tiles_with(letter) == (old self).tiles_with(letter) }
+  claim never panics
+
   if @sheet.at(move.square) != blank { fail Refusal.square_taken }
   edit rack = if @turn == :across { @across_rack } else { @down_rack }
   slot = rack.find(move.letter) else fail Refusal.not_in_rack
@@ -86,6 +122,7 @@ pub fn Game.play(edit self, move: Move) {
 
 // A writer's view is the same whatever the other rack and the bag hold.
 pub proof fn hidden_tiles_stay_hidden(game: Game, other_rack: Rack, bag: List<Letter>) {
+  require bag.size >= game.sheet.squares_with(blank)
   claim game.view(:across) == Game { ..game, down_rack: other_rack, bag }.view(:across)
   claim game.view(:down) == Game { ..game, across_rack: other_rack, bag }.view(:down)
 }

@@ -55,6 +55,9 @@ pub spec fn Sheet.with_letter(self, square: Square, letter: Letter) -> Sheet {
   Sheet { rows }
 }
 
+// How many squares hold a letter, or are blank.
+pub spec fn Sheet.squares_with(self, byte: u8) -> Int { @rows.sum(row => row.count_of(byte)) }
+
 // This is the only way to change a sheet.
 pub fn Sheet.write(edit self, square: Square, letter: Letter) {
   proved require @at(square) == blank

@@ -40,8 +40,17 @@ pub fn TileSet.share(self, letter: Letter) -> F64 { F64(@count(letter)) / F64(@s
 // Returns every tile, in alphabetical order.
 pub fn TileSet.letters(self) -> List<Letter> {
   claim result.size == @size()
+  claim every letter: Letter { result.count_of(letter) == @count(letter) }
 
   var letters = List<Letter>()
-  for letter in u8('A')..='Z' { letters.grow_by(@count(letter), letter) }
+  for letter in u8('A')..='Z' {
+    invariant letters.size == @counts[..letter - 'A'].sum()
+    invariant every other: Letter {
+      letters.count_of(other) == if other < letter { @count(other) } else { 0 }
+    }
+
+    letters.grow_by(@count(letter), letter)
+  }
+
   letters
 }
