@@ -29,6 +29,9 @@ pub fn Computer.choose(self, view: View) -> Move? {
   claim (result is none) == view.sheet.is_full()
   claim if result is some(move) { view.allows(move) }
 
+  claim never panics
+  claim terminates
+
   moves = legal_moves(view)
   match @level {
     :gentle => moves.max_by(move => @gain(view.sheet, move, view.direction))
@@ -74,6 +77,15 @@ fn Computer.advantage(
 // The best that the opponent could do with a letter, and how many unseen tiles have it.
 data Threat { advantage: F64, tiles: Int }
 
+// The counts are too small for their sum to overflow.
+spec fn are_small(threats: [Threat]) -> Bool {
+  threats.size <= 26 and every threat in threats { -200 <= threat.tiles <= 200 }
+}
+
+spec fn Computer.unseen_below(self, view: View, limit: Int) -> Int {
+  @tiles.count_below(limit) - view.sheet.count_below(limit) - view.rack.count(tile => tile < limit)
+}
+
 // Returns the advantage of the opponent's best reply, on average over every rack that they could
 // have.
 fn Computer.expected_reply(self, view: View, move: Move) -> F64 {
@@ -83,6 +95,11 @@ fn Computer.expected_reply(self, view: View, move: Move) -> F64 {
   after.write(move.square, move.letter)
   squares = after.empty_squares()
   for letter in u8('A')..='Z' {
+    invariant threats.size == letter - 'A' and are_small(threats)
+
+    // In the end this is at least 57: of 100 tiles or more, at most 36 are placed and 7 are held.
+    invariant threats.sum(threat => threat.tiles) == @unseen_below(view, letter)
+
     replies =
       squares.map(square => @advantage(after, Move { square, letter }, view.direction.other()))
     advantage = replies.max() else return 0.0  // The move filled the sheet.
@@ -94,15 +111,25 @@ fn Computer.expected_reply(self, view: View, move: Move) -> F64 {
 
 // Counts the tiles of a letter that are in the bag or the opponent's rack.
 fn Computer.unseen(self, view: View, letter: Letter) -> Int {
+  claim result == @unseen_below(view, letter + 1) - @unseen_below(view, letter)
+  claim -200 <= result <= 200
+
   @tiles.count(letter) - view.sheet.count(letter) - view.rack.count(tile => tile == letter)
 }
 
 // Returns the average of the best threat in a rack that's drawn from all of the threats' tiles.
 fn expected_best(take threats: List<Threat>) -> F64 {
+  proved require are_small(threats) and threats.sum(threat => threat.tiles) >= rack_size
+  claim never panics
+
   threats.sort_by(threat => -threat.advantage)
   var tiles_left = threats.sum(threat => threat.tiles), holds_no_better = 1.0, expected = 0.0
-  for threat in threats {
-    for _ in 0..threat.tiles {
+  for at, threat in threats {
+    invariant rack_size <= tiles_left <= threats[at..].sum(later => later.tiles)
+
+    for tried in 0..threat.tiles {
+      invariant rack_size <= tiles_left <= threats[at..].sum(later => later.tiles) - tried
+
       holds_tile = F64(rack_size) / F64(tiles_left)
       expected += holds_no_better * holds_tile * threat.advantage
       if tiles_left == rack_size { return expected }  // The rack has to hold this tile.

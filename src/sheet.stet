@@ -106,6 +106,15 @@ pub spec fn Sheet.keeps_letters_of(self, earlier: Sheet) -> Bool {
   }
 }
 
+// How many squares hold a letter that comes before this one in the alphabet.
+pub spec fn Sheet.count_below(self, limit: Int) -> Int {
+  claim 0 <= result <= line_size * line_size
+
+  @rows.sum(row => row.count(byte => 'A' <= byte < limit))
+}
+
 pub fn Sheet.count(self, letter: Letter) -> Int {
+  claim result == @count_below(letter + 1) - @count_below(letter)
+
   @rows.sum(row => row.count(byte => byte == letter))
 }

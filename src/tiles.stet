@@ -34,6 +34,11 @@ pub fn TileSet.count(self, letter: Letter) -> Size { @counts[letter - 'A'] }
 
 pub fn TileSet.size(self) -> Int { @counts.sum() }
 
+// How many tiles come before a letter in the alphabet.
+pub spec fn TileSet.count_below(self, limit: Int) -> Int {
+  @counts[..min(max(limit - 'A', 0), alphabet_size)].sum()
+}
+
 // Returns the chance that a tile from the full set has this letter.
 pub fn TileSet.share(self, letter: Letter) -> F64 { F64(@count(letter)) / F64(@size()) }
 
