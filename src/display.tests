@@ -52,3 +52,20 @@ test "the promise maps show each side's hopes and dead squares" {
     2 | -  -  X  .  .  . |    2 | .  .  X  .  .  . |
     """)
 }
+
+type Mark = a | b | empty
+
+test "any sheet can be drawn and read out" (marks: [[Mark; 6]; 6], you: Direction) {
+  rows = marks.map(row => row.map(mark => "{Char("AB."[Int(mark)])}").join(""))
+  drawn = sheet_of(rows.join(" "))
+  list = list_of("ab aaa abba babab aaaaaa")
+  shown = readings(drawn, none, you, list).lines()
+  for number, row in rows {
+    expect shown[number + 2].replace(" ", "").starts_with("{number + 1}|{row}|")
+  }
+
+  // The two maps line up, however large their numbers are.
+  maps = promise_maps(drawn, you, Index.new(list, TileSet.for_list(list))).lines()
+  expect maps[2..10].all(line => line.size == 48)
+  expect verdict(drawn, you, list).lines().size == 3
+}

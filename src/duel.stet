@@ -85,6 +85,8 @@ pub fn Duel.begin(edit self) -> Text {
     @game.sheet == sheet_with_choice(@computer, (old self).computer_view())
   }
 
+  claim never panics except [display.marked_line, display.message, display.side_by_side]
+
   paragraphs([help, "You score {@you.name}.", @let_computer_write(), @position()])
 }
 
@@ -104,6 +106,18 @@ pub fn Duel.respond(edit self, line: [u8]) -> Text {
 
   // The move that finishes the sheet is answered with the right winner and both totals.
   claim if @game.sheet != old @game.sheet and @game.sheet.is_full() { @names_winner(result) }
+
+  // Nothing but `quit` ends a game early.
+  claim @is_over() == (@game.sheet.is_full() or old @has_quit or Command.parse(line) returns :quit)
+
+  // Every line gets a reply. That these four can't crash as they lay it out is only tested.
+  claim terminates
+  claim never panics except [
+    display.marked_line,
+    display.message,
+    display.promise_mark,
+    display.side_by_side,
+  ]
 
   command = Command.parse(line) catch mistake { return mistake.message }
   match command {

@@ -37,10 +37,12 @@ spec fn ends_by(spans: [Span], edge: Int) -> Bool {
   every span in spans { span.end <= edge }
 }
 
+// A word is worth at most 2.5 points a square, which is what one of six letters gets.
 spec fn reads_up_to(reading: Reading, edge: Int, line: Line, list: WordList) -> Bool {
   is_word_set(reading.spans, line, list)
     and ends_by(reading.spans, edge)
     and reading.points == total_worth(reading.spans)
+    and 0 <= 2 * reading.points <= 5 * edge
 }
 
 // Returns what the squares from start to end add as one piece, which is 0 unless they're a word.
@@ -81,6 +83,9 @@ pub fn best_reading(line: Line, list: WordList) -> Reading {
   claim every other: [Span] {
     if is_word_set(other, line, list) { total_worth(other) <= result.points }
   }
+
+  // No line is worth more than one word that fills it.
+  claim 0 <= result.points <= 15
 
   // best[n] is the best reading of the first n squares.
   var best: List<Reading> = [Reading {}]
