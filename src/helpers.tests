@@ -1,4 +1,4 @@
-// Short ways to set up a position, for the tests of several modules.
+// Short ways to set up a position, and a slow way to score one, for the tests of several modules.
 import ./sheet { Letter, Line, Sheet, Square, blank, line_size }
 import ./word_list { WordList }
 
@@ -25,3 +25,14 @@ pub fn sheet_of(rows: Str) -> Sheet {
 }
 
 pub fn list_of(words: Str) -> WordList { WordList.parse(words) else panic("no playable word") }
+
+// Tries every way to cut the line into pieces, where a piece scores if it's a word.
+pub fn slow_points(line: Str, words: [Text]) -> Int {
+  var best = 0
+  for size in 1..=line.size {
+    first = if words.has(line[..size]) { size * (size - 1) / 2 } else { 0 }
+    best = max(best, first + slow_points(line[size..], words))
+  }
+
+  best
+}

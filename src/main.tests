@@ -1,6 +1,8 @@
 // These tests run the real main on a simulated machine.
-import server/scenarios { CommandResult, becomes_true, run_command, start_command }
-import ./helpers { list_of }
+import server/scenarios {
+  CommandResult, HostProcess, becomes_true, run_command, start_command, wait,
+}
+import ./helpers { list_of, slow_points }
 
 const note_words = "at to ten net note tone atone letter"
 
@@ -111,5 +113,79 @@ test "a bad list or option stops the program before the game starts" with scenar
     }
 
     expect run_command(each("--side up", "--level easy", "--seed x")).exit_code == 2
+  })
+}
+
+// Keeps its own sheet from what's typed and printed. It shares no code with the game.
+type Referee { squares: [u8; 36] = ['.'; 36] }
+
+fn Referee.record(edit self, square: Str, letter: u8) {
+  at = 6 * (square[1] - '1') + (square[0] - 'a')
+  expect @squares[at] == '.'
+  @squares[at] = letter
+}
+
+fn Referee.first_empty(self) -> Text? {
+  at = try @squares.find('.')
+  "{Char("abcdef"[at % 6])}{at / 6 + 1}"
+}
+
+fn Referee.lines(self, side: Str) -> List<Text> {
+  var lines: List<Text> = List.filled(6, "")
+  for at, letter in @squares {
+    lines[if side == "across" { at / 6 } else { at % 6 }].push(letter)
+  }
+
+  lines
+}
+
+fn Referee.total(self, side: Str) -> Int {
+  words = note_words.upper_ascii().words().map(word => "{word}")
+  @lines(side).sum(line => slow_points(line, words))
+}
+
+// Records the computer's move if the reply has one, and checks the sheet and the totals shown.
+fn Referee.follow(edit self, reply: Str) {
+  for line in reply.lines() {
+    if line.words().list() is ["The", "computer", "writes", letter, "at", square] {
+      @record(square, letter[0])
+    }
+  }
+
+  packed = reply.replace(" ", "").replace("[", "").replace("]", "")
+  for number, row in @lines("across") { expect packed.contains("\n{number + 1}|{row}|") }
+  expect packed.contains("+Total{@total("across")}Total{@total("down")}\n")
+}
+
+// Types some text, and returns all that's printed in reply.
+fn reply_to(process: HostProcess, typed: Str) -> Text {
+  seen = process.stdout().size
+  process.type_text(typed)
+  wait(1s)
+  process.stdout()[seen..]
+}
+
+test "a referee who only reads the screen agrees with a whole game" (level: Level, seed: Int)
+    with scenarios {
+  set_time_limit(120s)
+  with_tool(() => {
+    (side, other_side) = each(("across", "down"), ("down", "across"))
+    process = start_command("--words notes --side {side} --level {level.name} --seed {seed}")
+    var referee = Referee {}, reply = reply_to(process, "")
+    referee.follow(reply)
+    for turn in 0..18 {
+      rack = reply.cut_text("Your rack is ").1 else panic("no prompt")
+      square = referee.first_empty() else panic("the sheet filled early")
+      letter = rack[2 * (turn % 7)]
+      referee.record(square, letter)
+      reply = reply_to(process, "{square} {Char(letter)}\n")
+      referee.follow(reply)
+    }
+
+    (yours, theirs) = (referee.total(side), referee.total(other_side))
+    expect referee.first_empty() is none and process.wait_for_exit(1s) == 0
+    expect reply.ends_with("\nYou win, {yours} to {theirs}.\n") == (yours > theirs)
+    expect reply.ends_with("\nThe computer wins, {theirs} to {yours}.\n") == (theirs > yours)
+    expect reply.ends_with("\nIt's a draw, at {yours} each.\n") == (yours == theirs)
   })
 }

@@ -1,4 +1,4 @@
-import ./helpers { line_of, list_of, sheet_of }
+import ./helpers { line_of, list_of, sheet_of, slow_points }
 
 // Returns the scoring words and their total, as in "CAT DOG 6".
 fn scored(text: Str, words: Str) -> Text {
@@ -40,17 +40,6 @@ test "each side scores only in its own direction" {
 
 test "a word doesn't run on into the next line" {
   expect score(sheet_of("....CA T"), each(Direction.all), list_of("cat")) == 0
-}
-
-// Tries every way to cut the line into pieces, where a piece scores if it's a word.
-fn slow_points(line: Str, words: [Text]) -> Int {
-  var best = 0
-  for size in 1..=line.size {
-    first = if words.has(line[..size]) { size * (size - 1) / 2 } else { 0 }
-    best = max(best, first + slow_points(line[size..], words))
-  }
-
-  best
 }
 
 // With only two letters, generated words often overlap.
