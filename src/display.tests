@@ -53,6 +53,12 @@ test "the promise maps show each side's hopes and dead squares" {
     """)
 }
 
+test "the promise maps say which side is yours" {
+  index = Index.new(sample_list(), TileSet.for_list(sample_list()))
+  expect promise_maps(sheet_of(""), :down, index).lines()[0]
+    == "   Across (computer)         Down (you)"
+}
+
 type Mark = a | b | empty
 
 test "any sheet can be drawn and read out" (marks: [[Mark; 6]; 6], you: Direction) {

@@ -1,4 +1,4 @@
-import ./helpers { line_of, list_of }
+import ./helpers { line_of, list_of, slow_points }
 
 test "checking a word" {
   list = list_of("ox ink")
@@ -22,4 +22,37 @@ test "a long answer is cut short" {
   list = list_of("abcdefghijklmn".chars.map(letter => "x{letter}").join(" "))
   expect fits(line_of(""), list)
     == "...... could take XA XB XC XD XE XF XG XH XI XJ XK XL and 2 more"
+}
+
+test "the rest are counted as soon as there are more than twelve" {
+  words = "abcdefghijklm".chars.map(letter => "x{letter}")
+  expect fits(line_of(""), list_of(words[..12].join(" "))).ends_with(" XK XL")
+  expect fits(line_of(""), list_of(words.join(" "))).ends_with(" XK XL and 1 more")
+}
+
+// Returns the fewest letters that a word needs to raise the line's score, or none if it can't.
+fn slow_missing(word: Str, line: Str, words: [Text]) -> Int? {
+  var needs = List<Int>()
+  for end in word.size..=6 {
+    after = "{line[..end - word.size]}{word}{line[end..]}"
+    changed = [0, 1, 2, 3, 4, 5].filter(at => after[at] != line[at])
+    if changed.all(at => line[at] == '.') and slow_points(after, words) > slow_points(line, words) {
+      needs.push(changed.size)
+    }
+  }
+
+  needs.min()
+}
+
+test "every line of two letters is offered just the words that would raise its score" {
+  words = each("AA AB BAB", "ABA ABBA BA BABAB BBBAAB").words().map(word => "{word}")
+  list = list_of(words.join(" "))
+  for code in 0..729 {
+    text = code.to_radix(3, 6).replace("0", ".").replace("1", "A").replace("2", "B")
+    expected = words.filter_map(word => {
+      slow_missing(word, text, words).map(missing => Fit { word, missing })
+    })
+
+    expect improvements(line_of(text), list).sorted_by(fit => fit.word[..]) == expected
+  }
 }

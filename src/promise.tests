@@ -27,6 +27,12 @@ test "a square can hold promise for one side and none for the other" {
   expect index.promise(drawn, gap, :down) is none
 }
 
+test "the ideal letter may be any from A to Z" {
+  index = index_of("mo{Char(u8('a' + each(0..26)))}ley")
+  gap = Square { row: 0, column: 2 }
+  expect index.promise(sheet_of("MO.LEY"), gap, :across) == 15.0 - index.prospect(line_of("MO.LEY"))
+}
+
 // With only two letters, generated words often overlap.
 type Mark = a | b
 type Word = List<Mark> where 2 <= it.size <= 6
