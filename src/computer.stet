@@ -48,10 +48,26 @@ pub fn Computer.choose(self, view: View) -> Move? {
 fn legal_moves(view: View) -> List<Move> {
   claim result.is_empty() == view.sheet.is_full()
   claim every move in result { view.allows(move) }
+  claim every move: Move {
+    if view.allows(move) { result.has(move) }
+  }
 
+  squares = view.sheet.empty_squares()
   var moves = List<Move>()
-  for square in view.sheet.empty_squares() {
-    for letter in view.rack { moves.push_unique(Move { square, letter }) }
+  for at, square in squares {
+    invariant every move: Move {
+      moves.has(move) == (squares[..at].has(move.square) and view.rack.has(move.letter))
+    }
+
+    spec earlier = moves
+    for slot, letter in view.rack {
+      invariant every move: Move {
+        is_new = move.square == square and view.rack[..slot].has(move.letter)
+        moves.has(move) == (earlier.has(move) or is_new)
+      }
+
+      moves.push_unique(Move { square, letter })
+    }
   }
 
   moves

@@ -28,6 +28,16 @@ test "it spoils a long word, unless it's gentle" {
   expect (move.square == Square { row: 2, column: 3 }) == (level != :gentle)
 }
 
+test "sharp gives up a word of its own to stop a longer one that you'd probably finish" {
+  // Down can finish BOOB for 6 points, but then any A gives Across 15.
+  drawn = sheet_of("AAAAA. ZZZZZZ BZZZZZ OZZZZZ OZZZZZ .ZZZZZ")
+  view = View { sheet: drawn, direction: :down, rack: rack_of("BBBBBBB") }
+  computer = Computer.new(:sharp, list_of("aaaaaa boob zyzyzy yzzyzz"))
+  (finish, block) = (move_at(5, 0, 'B'), move_at(0, 5, 'B'))
+  expect computer.advantage(drawn, finish, :down) > computer.advantage(drawn, block, :down)
+  expect computer.choose(view) == block
+}
+
 test "the expected reply is the average over every rack" {
   // Of the 36 racks from nine tiles, 28 have the best tile, 7 more have the next, and 1 has
   // neither.
