@@ -43,6 +43,7 @@ pub type Duel {
 
 pub fn Duel.new(take list: WordList, you: Direction, level: Level, seed: Int) -> Duel {
   claim identical(result.list, old list) and result.you == you
+  claim result.game == Game.deal(TileSet.for_list(old list), seed) and not result.has_quit
 
   // The computer isn't told the seed or the deal.
   claim identical(result.computer, Computer.new(level, old list))

@@ -127,6 +127,14 @@ test "the computer plays and announces the move that it would choose from its vi
   }
 }
 
+test "the last letter is marked when it's the player's" {
+  var duel = small_duel(:down, :gentle, 1)
+  for _ in 0..17 { _ = duel.type_a_move(0) }
+  last = duel.legal_move(0)
+  reply = duel.type_move(last)
+  expect reply.starts_with(display.readings(duel.game.sheet, last.square, :down, duel.list))
+}
+
 type Typed = legal_move(u8) | any_move(Move) | noise(List<u8>)
 
 test "nothing that's typed changes a placed letter" (

@@ -18,6 +18,16 @@ test "a seed repeats its deal, and another seed gives another" {
   expect Game.deal(sample_tiles(), 7).bag != Game.deal(sample_tiles(), 8).bag
 }
 
+test "any tile of the set can be dealt to either writer" {
+  direction = each(Direction.all)
+  var dealt = Set<Letter>()
+  for seed in 0..100 {
+    dealt.extend(Game.deal(sample_tiles(), seed).view(direction).rack)
+  }
+
+  expect dealt == Set.of(sample_tiles().letters())
+}
+
 test "a refused move changes nothing" {
   var game = Game.deal(TileSet.for_list(list_of("aa")), 1)
   corner = Square { row: 0, column: 0 }

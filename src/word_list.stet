@@ -54,7 +54,11 @@ pub fn WordList.parse(text: [u8]) -> WordList? {
   WordList { words: Set.of(playable), skipped }
 }
 
-fn without_byte_order_mark(text: [u8]) -> [u8] { text.strip_prefix("\u{feff}") else text }
+fn without_byte_order_mark(text: [u8]) -> [u8] {
+  claim result == if text.starts_with([0xef, 0xbb, 0xbf]) { text[3..] } else { text }
+
+  text.strip_prefix("\u{feff}") else text
+}
 
 pub fn WordList.has(self, word: [u8]) -> Bool { @words.has(word) }
 

@@ -20,6 +20,12 @@ for level in gentle steady sharp; do
   expect_finished_game --level "$level" --side down
 done
 
+# Input that can't be read is an error, and isn't taken for quitting.
+status=0
+"$PROGRAM" < . > out 2> errors || status=$?
+test "$status" = 2
+grep -q '^crossed-letter: "standard input"' errors
+
 # A million entries, of which some 100,000 fit on the sheet. That's more than any English list has.
 awk 'BEGIN {
   srand(1)
