@@ -61,6 +61,7 @@ fn converse(take duel: Duel) {
   var input = io.stdin()
   Console.print("\n{duel.begin()}")
   while not duel.is_over() {
+    // `respond` needs this, or the player would write with the computer's rack.
     invariant duel.awaits_player()
 
     Console.print("\n{duel.prompt()}")

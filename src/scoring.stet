@@ -90,6 +90,7 @@ pub fn best_reading(line: Line, list: WordList) -> Reading {
   // best[n] is the best reading of the first n squares.
   var best: List<Reading> = [Reading {}]
   for end in 1..line_size + 1 {
+    // No word can improve an entry, which is what `nothing_beats` needs at the end.
     invariant best.size == end and best[0].points == 0 and is_settled(best, line, list)
 
     // Each entry is a real reading, so the last one's points are a score that words can reach.
