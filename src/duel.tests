@@ -108,6 +108,24 @@ test "a game ends after 18 moves each, with a verdict" {
   expect duel.is_over() and duel.letters_written() == 36
 }
 
+// All that's said about a move of the computer's. Anything more might give its rack away.
+fn Duel.report_of(self, move: Move) -> Text {
+  "The computer writes {Char(move.letter)} at {display.square_name(move.square)}.\n\n"
+    + display.readings(@game.sheet, move.square, @you, @list)
+}
+
+test "the opening has the rules, your side and any first move, and nothing else" {
+  you = each(Direction.all)
+  var duel = Duel.new(list_of("at to ten"), you, :steady, 1)
+  first_move = duel.computer.choose(duel.game.view(:across)) else panic("no move")
+  opening = duel.begin()
+  expect opening == match you {
+    :across =>
+      "{help}\n\nYou score across.\n\n{display.readings(Sheet.new(), none, you, duel.list)}"
+    :down => "{help}\n\nYou score down.\n\n{duel.report_of(first_move)}"
+  }
+}
+
 test "the computer plays and announces the move that it would choose from its view alone" {
   level = each(Level.all)
   var duel = small_duel(each(Direction.all), level, 2)
@@ -119,11 +137,8 @@ test "the computer plays and announces the move that it would choose from its vi
     game.play(expected)
 
     reply = duel.type_move(duel.legal_move(3))
-    letter = Char(expected.letter)
     expect duel.game == game
-    expect reply.lines()[0]
-      == "The computer writes {letter} at {display.square_name(expected.square)}."
-    expect reply.ends_with(display.readings(game.sheet, expected.square, duel.you, duel.list))
+    expect reply == duel.report_of(expected)
   }
 }
 
