@@ -46,17 +46,36 @@ The computer wins, 41 to 5.
 
 ## What's proved, and what's tested
 
-Proved:
-- A line scores only listed words that don't overlap, and no other such set would score more.
-- A side's total is the sum of its own six lines: rows from the left, or columns from the top.
-- A placed letter never changes, whatever is typed.
-- A move is accepted exactly when its square is empty and its letter is in the writer's rack. It
-  writes just that letter and passes the turn. A refused move changes nothing in the game.
-- The computer's move depends on nothing in the game but the sheet, its direction and its own rack.
-  It would be the same whatever your rack and the bag held.
-- The computer's move is legal, and it only goes without one when the sheet is full. After each line
-  that you type, it's your turn again or the sheet is full.
+Proved, with where each proof stops:
+- **The list** holds exactly those entries of its text that are 2 to 6 letters from A to Z, in either
+  case, and counts the rest as skipped. Reading the right file is only tested.
+- **A line** scores only listed words that don't overlap, and no other such set would score more. A
+  side's total is the sum of its own six lines: rows from the left, or columns from the top.
+- **The winner.** The reply that finishes the sheet ends with both totals, and gives the game to the
+  higher one or calls a draw. The words and scores beside the sheet are only tested.
+- **A placed letter** never changes, whatever is typed.
+- **Your move** is accepted exactly when its square is empty and its letter is in your rack. That
+  letter and the computer's answer are all that's written, and then it's your turn again or the
+  sheet is full. Any other line leaves the sheet, the tiles and the turn as they were, and no line
+  but `quit` ends a game early. Working out which move or command you typed is only tested.
+- **The computer never sees your rack.** The move that it really plays depends only on its level,
+  the list, the sheet, its direction and its own rack. It would be the same whatever the bag and the
+  rest of your rack held. The sentence that announces the move is only tested.
+- **The racks stay hidden.** `promise`, `fits`, `check` and every other line but a move get the same
+  reply whatever both racks and the bag hold. The prompt and a refusal are the same whatever the
+  computer's rack and the bag hold. That the opening and the answer to a move say nothing more about
+  its rack than the letter that it plays is only tested.
+- **The tiles.** Any list gives 100 to 125, none is made or lost in the deal or in play, and the bag
+  never runs out. Each letter's share, and the shuffle, are only tested.
+- **The options.** The game has the side, level and seed that you asked for, and the title is made
+  from the same list, level and seed. The defaults and the title's wording are only tested.
+- **A game can be finished.** The computer comes to a legal move whenever a square is empty. No line
+  that you type can hang the game or crash it, except in four functions that lay out text:
+  `marked_line`, `message`, `promise_mark` and `side_by_side`. Their indexes and numbers are checked
+  at run time, and so are those in reading the list, counting its tiles and indexing it. That those
+  checks never fail is only tested. Running out of memory isn't ruled out.
 
-Only tested: reading the word list and your commands, dealing and refilling the racks, what's
-printed (including who won), the promise maps and word lookups, and how well the computer plays.
-The proofs don't rule out a crash. That the bag never runs out is tested, and checked on every draw.
+Also only tested: that the prompt lists your rack, that `fits` looks at the line that you name, what
+`promise`, `fits` and `check` answer, how the sheet is drawn, that each reply is printed, the exit
+codes, and how well the computer plays. One test plays whole games through the command line, and
+checks each sheet, total and verdict against a referee who only reads the screen.
