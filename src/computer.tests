@@ -36,6 +36,9 @@ test "sharp gives up a word of its own to stop a longer one that you'd probably 
   (finish, block) = (move_at(5, 0, 'B'), move_at(0, 5, 'B'))
   expect computer.advantage(drawn, finish, :down) > computer.advantage(drawn, block, :down)
   expect computer.choose(view) == block
+
+  // The reply that it fears is Across's. No move of Down's could be worth this much.
+  expect 10.0 < computer.expected_reply(view, finish) < 15.0
 }
 
 test "the expected reply is the average over every rack" {
