@@ -9,6 +9,10 @@ test "every square is read back from its name" (square: Square, letter: Letter) 
   expect Command.parse("{square_name(square)} {Char(letter)}") == :write(Move { square, letter })
 }
 
+test "a square that's typed row first isn't taken for another move" {
+  expect Command.parse("e 4c") fails :unknown
+}
+
 test "the other commands" {
   expect Command.parse(each("", "  ", "sheet")) == :sheet
   expect Command.parse(each("help", "?")) == :help
