@@ -13,6 +13,27 @@ test "a square that's typed row first isn't taken for another move" {
   expect Command.parse("e 4c") fails :unknown
 }
 
+// The ways to type a move, where C is its column, R its row and L its letter.
+const move_shapes: List<Text> = ["CR L", "L CR", "CRL", "LCR", "C R L", "L C R"]
+
+test "in any order and spacing, a line is a move just if it spells that move" (move: Move) {
+  order = each("CRL", "CLR", "RCL", "RLC", "LCR", "LRC")
+  line = typed_as(move, "{order[..1]}{each("", " ")}{order[1..2]}{each("", " ")}{order[2..]}")
+  command = Command.parse(line) catch _ {
+    expect not spells(line, move)
+    return
+  }
+
+  expect command is :write(played) and spells(line, played)
+}
+
+fn spells(line: Str, move: Move) -> Bool { move_shapes.any(shape => typed_as(move, shape) == line) }
+
+fn typed_as(move: Move, shape: Str) -> Text {
+  name = square_name(move.square)
+  shape.replace("C", name[..1]).replace("R", name[1..]).replace("L", "{Char(move.letter)}")
+}
+
 test "the other commands" {
   expect Command.parse(each("", "  ", "sheet")) == :sheet
   expect Command.parse(each("help", "?")) == :help
