@@ -29,6 +29,8 @@ SPEC.md is a brief, so these were decided here. The owner may want them otherwis
   skipped, and the opening lines say how many were.
 - A list that can't be read or has no playable word, or a wrong option, exits with 2 before play.
 - Quitting, or the end of the input, leaves the game without a winner, and exits with 0.
-- A move may also be typed as `e c4` or `c4e`, and an empty line shows the sheet.
+- A move may also be typed as `e c4`, `c4e` or `c 4 e`. If it's two words, one has to be the square,
+  column first, so `e 4c` is refused.
+- An empty line shows the sheet.
 - The computer uses no chance: the same seed, list, options and moves give the same game.
 - `promise`, `fits` and `check` cost no turn, and don't look at either rack.

@@ -26,7 +26,7 @@ pub fn Command.parse(line: [u8]) -> Command {
     ["FITS", name] => parse_fits(name)
     ["HELP"] | ["?"] => :help
     ["QUIT"] => :quit
-    else => :write(parse_move(words.join("")))
+    else => :write(parse_move(words))
   }
 }
 
@@ -38,14 +38,18 @@ fn parse_fits(text: Str) -> Command {
   }
 }
 
-// The square may come before or after the letter, as in C4E or EC4.
-fn parse_move(text: Str) -> Move {
+// The square may come before or after the letter, as in C4 E or E C4, and the space is optional.
+fn parse_move(words: [Text]) -> Move {
+  text = words.join("")
   [first, second, third] = text.bytes else fail Mistake.unknown
   (column, row, tile) = if second.is_digit() {
     (first, second, third)
   } else {
     (second, third, first)
   }
+
+  // Of two words, one has to be the whole square. Whoever types E 4C doesn't mean the square E4.
+  if words.size == 2 and not words.any(word => word.bytes == [column, row]) { fail Mistake.unknown }
 
   letter = Letter.of(tile) else fail Mistake.unknown
   if not row.is_digit() or not column.is_letter() { fail Mistake.unknown }

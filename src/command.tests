@@ -30,8 +30,8 @@ test "in any order and spacing, a line is a move just if it spells that move" (m
 fn spells(line: Str, move: Move) -> Bool { move_shapes.any(shape => typed_as(move, shape) == line) }
 
 fn typed_as(move: Move, shape: Str) -> Text {
-  name = square_name(move.square)
-  shape.replace("C", name[..1]).replace("R", name[1..]).replace("L", "{Char(move.letter)}")
+  (name, letter) = (square_name(move.square), "{Char(move.letter)}".lower_ascii())
+  shape.replace("C", name[..1]).replace("R", name[1..]).replace("L", letter)
 }
 
 test "the other commands" {
