@@ -28,6 +28,15 @@ test "it spoils a long word, unless it's gentle" {
   expect (move.square == Square { row: 2, column: 3 }) == (level != :gentle)
 }
 
+test "it spends no turn on spoiling a word that no tile is left to finish" {
+  // This list has one Z, which BREEZE needs.
+  computer = Computer.new(each(:steady, :sharp), WordList.built_in())
+  corner = each("Q", "Z")
+  view = View { sheet: sheet_of("{corner} . BREE.E"), direction: :down, rack: rack_of("DOGFUAY") }
+  move = computer.choose(view) else panic("no move")
+  expect (move.square == Square { row: 2, column: 4 }) == (corner != "Z")
+}
+
 test "sharp gives up a word of its own to stop a longer one that you'd probably finish" {
   // Down can finish BOOB for 6 points, but then any A gives Across 15.
   drawn = sheet_of("AAAAA. ZZZZZZ BZZZZZ OZZZZZ OZZZZZ .ZZZZZ")

@@ -98,6 +98,21 @@ test "the other questions are answered from this duel's sheet, sides and list" {
   expect duel.respond("help") == help
 }
 
+test "fits offers no word with an X once the only X is in another line" {
+  var duel = Duel.new(WordList.built_in(), :across, :gentle, 7)
+  expect duel.respond("fits 3").contains(" AX ")
+  expect duel.respond("b1 x").starts_with("The computer writes")
+  expect duel.respond("fits 1").contains(" AX ")
+  expect not duel.respond("fits 3").contains(" AX ")
+}
+
+test "check warns of a word that needs more tiles than there are" {
+  var duel = Duel.new(WordList.built_in(), :across, :gentle, 7)
+  expect duel.respond("check jazz")
+    == "JAZZ is in the list, but there are too few tiles to spell it."
+  expect duel.respond("check quiz") == "QUIZ is in the list, and is worth 6 points."
+}
+
 test "a game ends after 18 moves each, with a verdict" {
   var duel = small_duel(each(Direction.all), each(Level.all), 3)
   for turn in 1..=18 {

@@ -27,6 +27,15 @@ test "a square can hold promise for one side and none for the other" {
   expect index.promise(drawn, gap, :down) is none
 }
 
+test "a square holds no promise once the tiles that it needs are used up" {
+  // This list has two K's, and only TUCK can end the first row.
+  list = WordList.built_in()
+  index = Index.new(list, TileSet.for_list(list))
+  gap = Square { row: 0, column: 5 }
+  expect index.promise(sheet_of("KCTUC."), gap, :across) is some(gain) and gain > 5.0
+  expect index.promise(sheet_of("KCTUC. K"), gap, :across) is none
+}
+
 test "the ideal letter may be any from A to Z" {
   index = index_of("mo{Char(u8('a' + each(0..26)))}ley")
   gap = Square { row: 0, column: 2 }
