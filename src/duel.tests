@@ -1,4 +1,4 @@
-import ./helpers { list_of }
+import ./helpers { list_of, slow_points }
 import ./promise { Index }
 import ./sheet { blank }
 
@@ -189,5 +189,114 @@ test "nothing that's typed changes a placed letter" (
         expect before.at(square) == blank or duel.game.sheet.at(square) == before.at(square)
       }
     }
+  }
+}
+
+// One built-in word in 400, so that a line has few ways to be finished and some tiles are scarce.
+fn sparse_words(seed: Int) -> List<Text> {
+  var words = List<Text>()
+  for at, word in WordList.built_in().words.keys() {
+    if at % 400 == seed.floor_mod(400) { words.push(word.utf8_lossy()) }
+  }
+
+  words
+}
+
+// Returns the tiles that aren't on the sheet.
+fn Duel.loose_tiles(self) -> List<u8> {
+  var loose = concat([TileSet.for_list(@list).letters()])
+  for row in 0..6 {
+    for letter in @game.sheet.line(:across, row).filter(square => square != blank) {
+      _ = loose.remove(loose.find(letter) else panic("a tile was made"))
+    }
+  }
+
+  loose
+}
+
+// A word that real tiles can finish, where it starts, and the line once they have.
+data Ending { word: Text, start: Int, after: Text }
+
+// Lays out the word's missing letters one tile at a time.
+fn laid_out(word: Str, start: Int, line: Str, take loose: List<u8>) -> Ending? {
+  for offset, letter in word.bytes {
+    if line[start + offset] == blank {
+      _ = loose.remove(try loose.find(letter))
+    } else if line[start + offset] != letter {
+      return none
+    }
+  }
+
+  Ending { word, start, after: "{line[..start]}{word}{line[start + word.size..]}" }
+}
+
+fn endings(line: Str, words: [Text], loose: List<u8>) -> List<Ending> {
+  var found = List<Ending>()
+  for word in words {
+    for start in 0..=6 - word.size {
+      if laid_out(word, start, line, loose) is some(ending) { found.push(ending) }
+    }
+  }
+
+  found
+}
+
+type Turns = Int where 0 <= it < 18
+
+fn duel_after(turns: Turns, words: [Text], seed: Int) -> Duel {
+  var duel = Duel.new(list_of(words.join(" ")), :across, :gentle, seed)
+  for turn in 0..turns { _ = duel.type_a_move(turn * 5) }
+  duel
+}
+
+test "promise shows a dash just where the tiles that are left can make no word" (
+  turns: Turns,
+  seed: Int,
+) {
+  set_time_limit(120s)
+  words = sparse_words(seed)
+  var duel = duel_after(turns, words, seed)
+  maps = duel.respond("promise")
+  for square in duel.game.sheet.empty_squares() {
+    for panel, direction in Direction.all {
+      line = duel.game.sheet.line(direction, square.line(direction)).utf8_lossy()
+      is_open = endings(line, words, duel.loose_tiles()).any(ending => {
+        0 <= square.offset(direction) - ending.start < ending.word.size
+      })
+
+      mark = maps.lines()[3 + square.row][26 * panel + 3 * square.column + 4]
+      expect (mark != '-') == is_open
+    }
+  }
+}
+
+test "fits offers just the improvements that the tiles that are left can make" (
+  turns: Turns,
+  seed: Int,
+) {
+  set_time_limit(120s)
+  words = sparse_words(seed)
+  var duel = duel_after(turns, words, seed)
+  for direction in Direction.all {
+    for number in 0..6 {
+      line = duel.game.sheet.line(direction, number).utf8_lossy()
+      better = endings(line, words, duel.loose_tiles())
+        .filter(ending => slow_points(ending.after, words) > slow_points(line, words))
+      expected = Set.of(better.map(ending => ending.word))
+
+      reply = duel.respond("fits {display.line_name(direction, number)}")
+      offered = (reply.cut_text("could take").1 else "").cut_text(" and ").0.words().list()
+      expect offered.all(word => expected.has(word)) and offered.size == min(expected.size, 12)
+      expect reply.ends_with(" and {expected.size - 12} more") == (expected.size > 12)
+    }
+  }
+}
+
+test "check gives a word's worth just if the tiles can spell it" {
+  var duel = Duel.new(WordList.built_in(), :across, :gentle, 1)
+  loose = duel.loose_tiles()
+  for word in duel.list.words.map(letters => letters.utf8_lossy()) {
+    expect duel.respond("check {word}").contains("is worth")
+      == (laid_out(word, 0, "......", loose) is not none)
   }
 }
