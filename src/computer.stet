@@ -17,7 +17,7 @@ const steady_spite = 0.4
 // How many of its most promising moves the sharp level looks beyond.
 const shortlist_size = 10
 
-pub type Computer { level: Level, pub readonly index: Index, tiles: TileSet }
+pub type Computer { level: Level, pub readonly index: Index, pub readonly tiles: TileSet }
 
 pub fn Computer.new(level: Level, list: WordList) -> Computer {
   tiles = TileSet.for_list(list)

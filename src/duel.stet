@@ -125,8 +125,11 @@ pub fn Duel.respond(edit self, line: [u8]) -> Text {
     :write(move) => @write(move)
     :sheet => @position()
     :promise => display.promise_maps(@game.sheet, @you, @computer.index)
-    :check(word) => lookup.check(word, @list)
-    :fits(direction, number) => lookup.fits(@game.sheet.line(direction, number), @list)
+    :check(word) => lookup.check(word, @list, @computer.tiles)
+    :fits(direction, number) => {
+      supply = @computer.tiles.supply(@game.sheet, direction, number)
+      lookup.fits(@game.sheet.line(direction, number), @list, supply)
+    }
     :help => help
     :quit => @quit()
   }

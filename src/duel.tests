@@ -73,6 +73,7 @@ test "the prompt shows the player's own rack, in order" {
 
 test "fits looks at a row when given a number, and at a column when given a letter" {
   var duel = duel_in_progress(each(Direction.all))
+  set = TileSet.for_list(duel.list)
   for number, letter in "abcdef".char_list() {
     var row = [blank; 6], column = [blank; 6]
     for at in 0..6 {
@@ -81,8 +82,10 @@ test "fits looks at a row when given a number, and at a column when given a lett
     }
 
     expect row != column
-    expect duel.respond("fits {number + 1}") == lookup.fits(row, duel.list)
-    expect duel.respond("fits {letter}") == lookup.fits(column, duel.list)
+    expect duel.respond("fits {number + 1}")
+      == lookup.fits(row, duel.list, set.supply(duel.game.sheet, :across, number))
+    expect duel.respond("fits {letter}")
+      == lookup.fits(column, duel.list, set.supply(duel.game.sheet, :down, number))
   }
 }
 

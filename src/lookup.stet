@@ -1,39 +1,33 @@
 // Answers the player's questions about the word list.
 import ./scoring { best_reading, word_points }
 import ./sheet { Line, blank, line_size }
+import ./tiles { Supply, TileSet }
 import ./word_list { WordList, is_playable }
 
 const max_words_shown = 12
 
 // The word is in capitals. It's only repeated if it's all letters, and so is safe to print.
-pub fn check(word: Str, list: WordList) -> Text {
+pub fn check(word: Str, list: WordList, set: TileSet) -> Text {
   if not is_playable(word) { return "Only words of 2 to 6 letters from A to Z can score." }
   if not list.has(word) { return "{word} isn't in the list." }
+  if set.full_supply().written([blank; line_size], word, 0) is none {
+    return "{word} is in the list, but there are too few tiles to spell it."
+  }
+
   "{word} is in the list, and is worth {word_points(word.size).with_noun("point", "points")}."
 }
 
 // A word that could be written in a line, and how many letters it still needs.
 data Fit { word: Text, missing: Int }
 
-// Returns the line with a word written in it, or none if another letter is in the way.
-fn written(line: Line, word: [u8], start: Int) -> Line? {
-  var after = line
-  for offset, letter in word {
-    if line[start + offset] != blank and line[start + offset] != letter { return none }
-    after[start + offset] = letter
-  }
-
-  after
-}
-
 // Finds the words that would raise the line's score, the nearest and then the longest first.
-fn improvements(line: Line, list: WordList) -> List<Fit> {
+fn improvements(line: Line, list: WordList, supply: Supply) -> List<Fit> {
   points_now = best_reading(line, list).points
   var found = List<Fit>()
   for word in list.words {
     var needs = List<Int>()
     for start in 0..=line_size - word.size {
-      after = written(line, word, start) else continue
+      after = supply.written(line, word, start) else continue
       if best_reading(after, list).points > points_now { needs.push(blanks(line) - blanks(after)) }
     }
 
@@ -45,8 +39,8 @@ fn improvements(line: Line, list: WordList) -> List<Fit> {
 
 fn blanks(line: Line) -> Int { line.count(square => square == blank) }
 
-pub fn fits(line: Line, list: WordList) -> Text {
-  found = improvements(line, list)
+pub fn fits(line: Line, list: WordList, supply: Supply) -> Text {
+  found = improvements(line, list, supply)
   if found.is_empty() { return "No word can improve {line.utf8_lossy()}" }
 
   shown = found.first_items(max_words_shown).map(fit => fit.word).join(" ")

@@ -2,32 +2,37 @@ import ./helpers { line_of, list_of, slow_points }
 
 test "checking a word" {
   list = list_of("ox ink")
-  expect check("OX", list) == "OX is in the list, and is worth 1 point."
-  expect check("INK", list) == "INK is in the list, and is worth 3 points."
-  expect check("PEN", list) == "PEN isn't in the list."
-  expect check(each("A", "LETTERS", "\u{1b}[2J"), list).starts_with("Only words of 2 to 6")
+  set = TileSet.for_list(list)
+  expect check("OX", list, set) == "OX is in the list, and is worth 1 point."
+  expect check("INK", list, set) == "INK is in the list, and is worth 3 points."
+  expect check("PEN", list, set) == "PEN isn't in the list."
+  expect check(each("A", "LETTERS", "\u{1b}[2J"), list, set).starts_with("Only words of 2 to 6")
+}
+
+// Asks about a line when the rest of the sheet is empty.
+fn fits_alone(line: Str, list: WordList) -> Text {
+  fits(line_of(line), list, TileSet.for_list(list).full_supply())
 }
 
 test "the words that fit are listed nearest first, and then longest" {
   list = list_of("cat cart carton at dog letter")
-  expect fits(line_of("CA"), list) == "CA.... could take CAT AT CART DOG CARTON"
+  expect fits_alone("CA", list) == "CA.... could take CAT AT CART DOG CARTON"
 }
 
 test "a word that wouldn't raise the score isn't offered" {
   list = list_of("cart to")
-  expect fits(line_of("CART.X"), list) == "No word can improve CART.X"
+  expect fits_alone("CART.X", list) == "No word can improve CART.X"
 }
 
 test "a long answer is cut short" {
   list = list_of("abcdefghijklmn".chars.map(letter => "x{letter}").join(" "))
-  expect fits(line_of(""), list)
-    == "...... could take XA XB XC XD XE XF XG XH XI XJ XK XL and 2 more"
+  expect fits_alone("", list) == "...... could take XA XB XC XD XE XF XG XH XI XJ XK XL and 2 more"
 }
 
 test "the rest are counted as soon as there are more than twelve" {
   words = "abcdefghijklm".chars.map(letter => "x{letter}")
-  expect fits(line_of(""), list_of(words[..12].join(" "))).ends_with(" XK XL")
-  expect fits(line_of(""), list_of(words.join(" "))).ends_with(" XK XL and 1 more")
+  expect fits_alone("", list_of(words[..12].join(" "))).ends_with(" XK XL")
+  expect fits_alone("", list_of(words.join(" "))).ends_with(" XK XL and 1 more")
 }
 
 // Returns the fewest letters that a word needs to raise the line's score, or none if it can't.
@@ -47,12 +52,13 @@ fn slow_missing(word: Str, line: Str, words: [Text]) -> Int? {
 test "every line of two letters is offered just the words that would raise its score" {
   words = each("AA AB BAB", "ABA ABBA BA BABAB BBBAAB").words().map(word => "{word}")
   list = list_of(words.join(" "))
+  supply = TileSet.for_list(list).full_supply()
   for code in 0..729 {
     text = code.to_radix(3, 6).replace("0", ".").replace("1", "A").replace("2", "B")
     expected = words.filter_map(word => {
       slow_missing(word, text, words).map(missing => Fit { word, missing })
     })
 
-    expect improvements(line_of(text), list).sorted_by(fit => fit.word[..]) == expected
+    expect improvements(line_of(text), list, supply).sorted_by(fit => fit.word[..]) == expected
   }
 }

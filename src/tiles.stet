@@ -1,5 +1,5 @@
-// The set of tiles that a game is played with.
-import ./sheet { Letter }
+// The set of tiles that a game is played with, and what can still be written with them.
+import ./sheet { Direction, Letter, Line, Position, Sheet, blank }
 import ./word_list { WordList }
 
 pub const alphabet_size = 26
@@ -58,4 +58,40 @@ pub fn TileSet.letters(self) -> List<Letter> {
   }
 
   letters
+}
+
+// The tiles that one line can be made of, which are all but those in the lines beside it. Anyone
+// can work this out from the sheet, so it says nothing about either rack.
+pub type Supply { counts: [Int; alphabet_size] }
+
+pub fn TileSet.supply(self, sheet: Sheet, direction: Direction, number: Position) -> Supply {
+  line = sheet.line(direction, number)
+  var counts = [0; alphabet_size]
+  for letter in u8('A')..='Z' {
+    elsewhere = sheet.count(letter) - line.count(square => square == letter)
+    counts[letter - 'A'] = @count(letter) - elsewhere
+  }
+
+  Supply { counts }
+}
+
+// Returns any line's supply before the first move.
+pub fn TileSet.full_supply(self) -> Supply { @supply(Sheet.new(), :across, 0) }
+
+// Returns whether there's a tile with this letter besides those that the line already has.
+pub fn Supply.has_spare(self, line: Line, letter: u8) -> Bool {
+  letter is 'A'..='Z' and line.count(square => square == letter) < @counts[letter - 'A']
+}
+
+// Returns the line with a word written in it, or none if another letter is in the way or the tiles
+// run out.
+pub fn Supply.written(self, line: Line, word: [u8], start: Int) -> Line? {
+  var after = line
+  for offset, letter in word {
+    if after[start + offset] == letter { continue }
+    if after[start + offset] != blank or not @has_spare(after, letter) { return none }
+    after[start + offset] = letter
+  }
+
+  after
 }
