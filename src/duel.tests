@@ -244,26 +244,12 @@ fn endings(line: Str, words: [Text], loose: List<u8>) -> List<Ending> {
   found
 }
 
-type Turns = Int where 0 <= it < 18
-
-fn duel_after(turns: Turns, words: [Text], seed: Int) -> Duel {
-  var duel = Duel.new(list_of(words.join(" ")), :across, :gentle, seed)
-  for turn in 0..turns { _ = duel.type_a_move(turn * 5) }
-  duel
-}
-
-test "promise shows a dash just where the tiles that are left can make no word" (
-  turns: Turns,
-  seed: Int,
-) {
-  set_time_limit(120s)
-  words = sparse_words(seed)
-  var duel = duel_after(turns, words, seed)
-  maps = duel.respond("promise")
-  for square in duel.game.sheet.empty_squares() {
+fn Duel.check_dashes(edit self, words: [Text]) {
+  maps = @respond("promise")
+  for square in @game.sheet.empty_squares() {
     for panel, direction in Direction.all {
-      line = duel.game.sheet.line(direction, square.line(direction)).utf8_lossy()
-      is_open = endings(line, words, duel.loose_tiles()).any(ending => {
+      line = @game.sheet.line(direction, square.line(direction)).utf8_lossy()
+      is_open = endings(line, words, @loose_tiles()).any(ending => {
         0 <= square.offset(direction) - ending.start < ending.word.size
       })
 
@@ -273,25 +259,30 @@ test "promise shows a dash just where the tiles that are left can make no word" 
   }
 }
 
-test "fits offers just the improvements that the tiles that are left can make" (
-  turns: Turns,
-  seed: Int,
-) {
-  set_time_limit(120s)
-  words = sparse_words(seed)
-  var duel = duel_after(turns, words, seed)
+fn Duel.check_fits(edit self, words: [Text]) {
   for direction in Direction.all {
     for number in 0..6 {
-      line = duel.game.sheet.line(direction, number).utf8_lossy()
-      better = endings(line, words, duel.loose_tiles())
+      line = @game.sheet.line(direction, number).utf8_lossy()
+      better = endings(line, words, @loose_tiles())
         .filter(ending => slow_points(ending.after, words) > slow_points(line, words))
       expected = Set.of(better.map(ending => ending.word))
 
-      reply = duel.respond("fits {display.line_name(direction, number)}")
+      reply = @respond("fits {display.line_name(direction, number)}")
       offered = (reply.cut_text("could take").1 else "").cut_text(" and ").0.words().list()
       expect offered.all(word => expected.has(word)) and offered.size == min(expected.size, 12)
       expect reply.ends_with(" and {expected.size - 12} more") == (expected.size > 12)
     }
+  }
+}
+
+test "at every turn, promise and fits show just what the tiles that are left can make" (seed: Int) {
+  set_time_limit(120s)
+  words = sparse_words(seed)
+  var duel = Duel.new(list_of(words.join(" ")), :across, :gentle, seed)
+  for turn in 0..18 {
+    duel.check_dashes(words)
+    duel.check_fits(words)
+    _ = duel.type_a_move(turn * 5)
   }
 }
 
