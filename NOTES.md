@@ -34,3 +34,6 @@ SPEC.md is a brief, so these were decided here. The owner may want them otherwis
 - An empty line shows the sheet.
 - The computer uses no chance: the same seed, list, options and moves give the same game.
 - `promise`, `fits` and `check` cost no turn, and don't look at either rack.
+- `promise`, `fits` and the computer count on a word only if the tiles that aren't on the sheet yet
+  could finish it. The odds of doing so are still estimated from the whole set.
+- `check` says so if a listed word needs more tiles of a letter than the whole set has.

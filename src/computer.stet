@@ -17,11 +17,10 @@ const steady_spite = 0.4
 // How many of its most promising moves the sharp level looks beyond.
 const shortlist_size = 10
 
-pub type Computer { level: Level, pub readonly index: Index, pub readonly tiles: TileSet }
+pub type Computer { level: Level, pub readonly index: Index }
 
 pub fn Computer.new(level: Level, list: WordList) -> Computer {
-  tiles = TileSet.for_list(list)
-  Computer { level, index: Index.new(list, tiles), tiles }
+  Computer { level, index: Index.new(list, TileSet.for_list(list)) }
 }
 
 // Returns none if the sheet is full.
@@ -75,8 +74,10 @@ fn legal_moves(view: View) -> List<Move> {
 
 // Returns what a move adds to one side's prospects. It's negative if the move spoils a line.
 fn Computer.gain(self, sheet: Sheet, move: Move, direction: Direction) -> F64 {
-  line = sheet.line(direction, move.square.line(direction))
-  @index.prospect_with(line, move.square.offset(direction), move.letter) - @index.prospect(line)
+  (number, at) = (move.square.line(direction), move.square.offset(direction))
+  line = sheet.line(direction, number)
+  supply = @index.tiles.supply(sheet, direction, number)
+  @index.prospect_with(line, at, move.letter, supply) - @index.prospect(line, supply)
 }
 
 // `spite` is what a point of the opponent's is worth, beside one of the mover's own.
@@ -99,7 +100,9 @@ spec fn are_small(threats: [Threat]) -> Bool {
 }
 
 spec fn Computer.unseen_below(self, view: View, limit: Int) -> Int {
-  @tiles.count_below(limit) - view.sheet.count_below(limit) - view.rack.count(tile => tile < limit)
+  @index.tiles.count_below(limit)
+    - view.sheet.count_below(limit)
+    - view.rack.count(tile => tile < limit)
 }
 
 // Returns the advantage of the opponent's best reply, on average over every rack that they could
@@ -130,7 +133,7 @@ fn Computer.unseen(self, view: View, letter: Letter) -> Int {
   claim result == @unseen_below(view, letter + 1) - @unseen_below(view, letter)
   claim -200 <= result <= 200
 
-  @tiles.count(letter) - view.sheet.count(letter) - view.rack.count(tile => tile == letter)
+  @index.tiles.count(letter) - view.sheet.count(letter) - view.rack.count(tile => tile == letter)
 }
 
 // Returns the average of the best threat in a rack that's drawn from all of the threats' tiles.

@@ -29,12 +29,13 @@ test "it spoils a long word, unless it's gentle" {
 }
 
 test "it spends no turn on spoiling a word that no tile is left to finish" {
-  // This list has one Z, which BREEZE needs.
-  computer = Computer.new(each(:steady, :sharp), WordList.built_in())
-  corner = each("Q", "Z")
-  view = View { sheet: sheet_of("{corner} . BREE.E"), direction: :down, rack: rack_of("DOGFUAY") }
-  move = computer.choose(view) else panic("no move")
-  expect (move.square == Square { row: 2, column: 4 }) == (corner != "Z")
+  // The fillers leave Z with one tile. Once that's gone, OH is all that Across can hope for.
+  fillers = "abcdefghijklmnop".chars.map(letter => "ss{letter}sss").join(" ")
+  computer = Computer.new(each(:steady, :sharp), list_of("enzyme oh {fillers}"))
+  corner = each("S", "Z")
+  drawn = sheet_of("EN.YME O.ABCD SSSSSS SSSSSS SSSSSS SSSSS{corner}")
+  move = computer.choose(View { sheet: drawn, direction: :down, rack: rack_of("SSSSSSS") })
+  expect move == if corner == "Z" { move_at(1, 1, 'S') } else { move_at(0, 2, 'S') }
 }
 
 test "sharp gives up a word of its own to stop a longer one that you'd probably finish" {

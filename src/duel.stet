@@ -125,9 +125,9 @@ pub fn Duel.respond(edit self, line: [u8]) -> Text {
     :write(move) => @write(move)
     :sheet => @position()
     :promise => display.promise_maps(@game.sheet, @you, @computer.index)
-    :check(word) => lookup.check(word, @list, @computer.tiles)
+    :check(word) => lookup.check(word, @list, @computer.index.tiles)
     :fits(direction, number) => {
-      supply = @computer.tiles.supply(@game.sheet, direction, number)
+      supply = @computer.index.tiles.supply(@game.sheet, direction, number)
       lookup.fits(@game.sheet.line(direction, number), @list, supply)
     }
     :help => help

@@ -2,7 +2,7 @@
 // nothing of either rack.
 import ./scoring { word_points }
 import ./sheet { Direction, Letter, Line, Position, Sheet, Square, blank, line_size }
-import ./tiles { TileSet }
+import ./tiles { Supply, TileSet }
 import ./word_list { WordList, min_word_size }
 
 // These two were tuned by playing the computer against itself.
@@ -34,26 +34,40 @@ fn blanks_in(key: Int) -> Int {
   }
 }
 
-// Holds each pattern that some word fits, with the chance that its owner makes a word of it.
-pub type Index { chances: Map<Int, F64> }
+// The words that fit a pattern, each padded to the size of a line, and the chance that its owner
+// makes one of them.
+data Completions { words: List<Line> = [], chance: F64 = 0.0 }
 
-pub fn Index.new(list: WordList, set: TileSet) -> Index {
-  var chances = Map<Int, F64>()
-  for word in list.words { add_patterns(edit chances, word, empty_key, 1.0, set) }
-  for key, edit chance in chances { chance = chance_in_play(chance, blanks_in(key)) }
-  Index { chances }
+// Holds each pattern that some word fits, and the tiles that the words are spelled with.
+pub type Index { patterns: Map<Int, Completions>, pub readonly tiles: TileSet }
+
+pub fn Index.new(list: WordList, tiles: TileSet) -> Index {
+  var index = Index { patterns: Map(), tiles }
+  for word in list.words {
+    var padded = [blank; line_size]
+    for at, letter in word { padded[at] = letter }
+    index.add_patterns(padded, word, empty_key, 1.0)
+  }
+
+  for key, edit found in index.patterns {
+    found.chance = chance_in_play(found.chance, blanks_in(key))
+  }
+
+  index
 }
 
-// Visits each way to rub out some of the letters in `rest`. It adds to that pattern the odds that
-// random tiles would put those letters back.
-fn add_patterns(edit odds_by_key: Map<Int, F64>, rest: [u8], key: Int, odds: F64, set: TileSet) {
+// Visits each way to rub out some of the letters in the `rest` of a word. It adds to that pattern
+// the word, and the odds that random tiles would put those letters back.
+fn Index.add_patterns(edit self, word: Line, rest: [u8], key: Int, odds: F64) {
   letter = rest.first() else {
-    odds_by_key.get_or_insert(key, 0.0) += odds
+    edit found = @patterns.get_or_insert(key, Completions {})
+    found.words.push(word)
+    found.chance += odds
     return
   }
 
-  add_patterns(edit odds_by_key, rest[1..], extended_key(key, letter), odds, set)
-  add_patterns(edit odds_by_key, rest[1..], extended_key(key, blank), odds * set.share(letter), set)
+  @add_patterns(word, rest[1..], extended_key(key, letter), odds)
+  @add_patterns(word, rest[1..], extended_key(key, blank), odds * @tiles.share(letter))
 }
 
 // Turns the odds that random tiles finish a word into the chance that a writer does.
@@ -63,14 +77,22 @@ fn chance_in_play(odds: F64, blanks: Int) -> F64 {
   keep_chance.powi(blanks) * tries / (1.0 + tries)
 }
 
+// Returns the chance that a run of squares becomes a word, or none if no word that fits it can be
+// finished with the tiles that are left.
+fn Index.chance(self, line: Line, start: Int, end: Int, supply: Supply) -> F64? {
+  found = try @patterns.get(key_of(line[start..end]))
+  can_finish = found.words.any(word => supply.written(line, word[..end - start], start) is not none)
+  if can_finish { found.chance } else { none }
+}
+
 // Estimates the line's final score. For a full line, this is exactly its score.
-pub fn Index.prospect(self, line: Line) -> F64 {
+pub fn Index.prospect(self, line: Line, supply: Supply) -> F64 {
   // This works like scoring.best_reading, except that a word counts in proportion to its chance.
   var best = [0.0; line_size + 1]
   for end in min_word_size..=line_size {
     var expected = best[end - 1]
     for start in reverse 0..=end - min_word_size {
-      chance = @chances.get(key_of(line[start..end])) else continue
+      chance = @chance(line, start, end, supply) else continue
       gain = best[start] + F64(word_points(end - start)) - expected
       if gain > 0.0 { expected += chance * gain }
     }
@@ -82,17 +104,17 @@ pub fn Index.prospect(self, line: Line) -> F64 {
 }
 
 // Returns the line's prospect once a letter is written in it.
-pub fn Index.prospect_with(self, line: Line, at: Position, letter: Letter) -> F64 {
+pub fn Index.prospect_with(self, line: Line, at: Position, letter: Letter, supply: Supply) -> F64 {
   var written = line
   written[at] = letter
-  @prospect(written)
+  @prospect(written, supply)
 }
 
 // Returns whether any listed word could still run through this square of the line.
-fn Index.is_open(self, line: Line, at: Position) -> Bool {
+fn Index.is_open(self, line: Line, at: Position, supply: Supply) -> Bool {
   for start in 0..=at {
     for end in at + 1..=line_size {
-      if @chances.has(key_of(line[start..end])) { return true }
+      if @chance(line, start, end, supply) is not none { return true }
     }
   }
 
@@ -104,10 +126,14 @@ fn Index.is_open(self, line: Line, at: Position) -> Bool {
 pub fn Index.promise(self, sheet: Sheet, square: Square, direction: Direction) -> F64? {
   line = sheet.line(direction, square.line(direction))
   at = square.offset(direction)
-  if not @is_open(line, at) { return none }
+  supply = @tiles.supply(sheet, direction, square.line(direction))
+  if not @is_open(line, at, supply) { return none }
 
-  now = @prospect(line)
+  now = @prospect(line, supply)
   var best = now
-  for letter in u8('A')..='Z' { best = max(best, @prospect_with(line, at, letter)) }
+  for letter in u8('A')..='Z' {
+    if supply.has_spare(line, letter) { best = max(best, @prospect_with(line, at, letter, supply)) }
+  }
+
   best - now
 }

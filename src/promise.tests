@@ -6,17 +6,20 @@ fn index_of(words: Str) -> Index {
   Index.new(list, TileSet.for_list(list))
 }
 
+// Judges a line when the rest of the sheet is empty.
+fn Index.prospect_alone(self, text: Str) -> F64 { @prospect(line_of(text), @tiles.full_supply()) }
+
 test "a line is worth more as its word gets closer" {
   index = index_of("letter sheet cross down")
-  prospects = ["L", "LET", "LETT.R", "LETTER"].map(text => index.prospect(line_of(text)))
+  prospects = ["L", "LET", "LETT.R", "LETTER"].map(text => index.prospect_alone(text))
   expect prospects.is_sorted()
   expect prospects[0] > 0.0 and prospects[2] < 15.0 and prospects[3] == 15.0
-  expect index.prospect(line_of("LETTXR")) == 0.0
+  expect index.prospect_alone("LETTXR") == 0.0
 }
 
 test "a gap that more letters can fill is worth more" {
   index = index_of("cat cot cut dog")
-  expect index.prospect(line_of("C.TXXX")) > index.prospect(line_of("D.GXXX"))
+  expect index.prospect_alone("C.TXXX") > index.prospect_alone("D.GXXX")
 }
 
 test "a square can hold promise for one side and none for the other" {
@@ -36,10 +39,19 @@ test "a square holds no promise once the tiles that it needs are used up" {
   expect index.promise(sheet_of("KCTUC. K"), gap, :across) is none
 }
 
+test "the ideal letter is one that has a tile left" {
+  // The only Z would make BREEZE. Without it, the best that's left is a shorter word.
+  list = WordList.built_in()
+  index = Index.new(list, TileSet.for_list(list))
+  gap = Square { row: 0, column: 4 }
+  expect index.promise(sheet_of("BREE.E"), gap, :across) is some(gain) and gain > 10.0
+  expect index.promise(sheet_of("BREE.E Z"), gap, :across) is some(gain) and 0.0 < gain < 10.0
+}
+
 test "the ideal letter may be any from A to Z" {
   index = index_of("mo{Char(u8('a' + each(0..26)))}ley")
   gap = Square { row: 0, column: 2 }
-  expect index.promise(sheet_of("MO.LEY"), gap, :across) == 15.0 - index.prospect(line_of("MO.LEY"))
+  expect index.promise(sheet_of("MO.LEY"), gap, :across) == 15.0 - index.prospect_alone("MO.LEY")
 }
 
 // With only two letters, generated words often overlap.
@@ -67,15 +79,16 @@ test "the index agrees with a search of the list" (first: Word, more: List<Word>
   words = texts_of([first] + more)
   list = list_of(words.join(" "))
   index = index_of(words.join(" "))
+  supply = index.tiles.full_supply()
   for code in 0..729 {
     text = code.to_radix(3, 6).replace("0", ".").replace("1", "A").replace("2", "B")
     line = line_of(text)
     if not line.has(blank) {
-      expect index.prospect(line) == F64(best_reading(line, list).points)
+      expect index.prospect(line, supply) == F64(best_reading(line, list).points)
     }
 
     for at in 0..6 {
-      expect index.is_open(line, at) == words.any(word => could_cover(word, text, at))
+      expect index.is_open(line, at, supply) == words.any(word => could_cover(word, text, at))
     }
   }
 }

@@ -1,5 +1,6 @@
 // The set of tiles that a game is played with, and what can still be written with them.
-import ./sheet { Direction, Letter, Line, Position, Sheet, blank }
+import arrays
+import ./sheet { Direction, Letter, Line, Position, Sheet, blank, line_size }
 import ./word_list { WordList }
 
 pub const alphabet_size = 26
@@ -65,11 +66,16 @@ pub fn TileSet.letters(self) -> List<Letter> {
 pub type Supply { counts: [Int; alphabet_size] }
 
 pub fn TileSet.supply(self, sheet: Sheet, direction: Direction, number: Position) -> Supply {
-  line = sheet.line(direction, number)
-  var counts = [0; alphabet_size]
-  for letter in u8('A')..='Z' {
-    elsewhere = sheet.count(letter) - line.count(square => square == letter)
-    counts[letter - 'A'] = @count(letter) - elsewhere
+  var counts = arrays.map(@counts, count => Int(count))
+  for other in 0..line_size {
+    invariant every count in counts { count >= -other * line_size }
+
+    if other == number { continue }
+    for at, square in sheet.line(direction, other) {
+      invariant every count in counts { count >= -other * line_size - at }
+
+      if square is 'A'..='Z' { counts[square - 'A'] -= 1 }
+    }
   }
 
   Supply { counts }
