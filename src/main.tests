@@ -83,6 +83,17 @@ test "the side, level and seed that are asked for are printed and played" with s
   })
 }
 
+test "a line that isn't a move gets the duel's reply, and the game goes on" with scenarios {
+  with_tool(() => {
+    line =
+      each("", " ", "sheet", "promise", "fits 1", "help", "q", "quit now", "é", "x".repeat(9999))
+    var duel = Duel.new(list_of(note_words), :across, :steady, 1)
+    said = [duel.begin(), duel.prompt(), duel.respond(line), duel.prompt(), duel.quit()]
+    result = run_command("--words notes --seed 1", input: "{line}{each("\n", "\r\n")}quit\n")
+    expect result.exit_code == 0 and result.stdout.ends_with(said.join("\n\n") + "\n")
+  })
+}
+
 fn printed_seed(output: Str) -> Int {
   last_word = output.lines()[1].words().last() else panic("no title")
   last_word.trim_suffix(".").to_int() else panic("no seed")
