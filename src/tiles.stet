@@ -68,8 +68,6 @@ pub type Supply { counts: [Int; alphabet_size] }
 pub fn TileSet.supply(self, sheet: Sheet, direction: Direction, number: Position) -> Supply {
   var counts = arrays.map(@counts, count => Int(count))
   for other in 0..line_size {
-    invariant every count in counts { count >= -other * line_size }
-
     if other == number { continue }
     for at, square in sheet.line(direction, other) {
       invariant every count in counts { count >= -other * line_size - at }
