@@ -9,6 +9,13 @@ SPEC.md is a brief, so these were decided here. The owner may want them otherwis
   counts, and two scoring words may touch.
 - **Who is the second writer?** Always the computer. Two people at one terminal couldn't hide their
   racks from each other.
+- **Should the tiles be able to spell every listed word?** They can't. The built-in list gives one Z
+  and two F's, so 35 of its words, such as PIZZA and FLUFF, can never score. More tiles would mend
+  that, but would change every seed's deal.
+- **Should `fits` look for pairs of words?** It tries one at a time. With the list BED, OBE and DOG,
+  it says that no word can improve `.BED..`, though OBE and DOG together would.
+- **Should the seed stay secret until the game ends?** It's printed at the start, so a player who
+  starts a second game with it, on the other side, sees the computer's first rack.
 
 ## Rules that must always hold
 1. Only words in the agreed list score.

@@ -56,8 +56,9 @@ Proved, with where each proof stops:
 - **A placed letter** never changes, whatever is typed.
 - **Your move** is accepted exactly when its square is empty and its letter is in your rack. That
   letter and the computer's answer are all that's written, and then it's your turn again or the
-  sheet is full. Any other line leaves the sheet, the tiles and the turn as they were, and no line
-  but `quit` ends a game early. Working out which move or command you typed is only tested.
+  sheet is full. Any other command or mistake leaves the sheet, the tiles and the turn as they were,
+  and none but `quit` ends a game early. Reading each line, passing it to the game and working out
+  which move or command it is are only tested.
 - **The computer never sees your rack.** The move that it really plays depends only on its level,
   the list, the sheet, its direction and its own rack. It would be the same whatever the bag and the
   rest of your rack held. The sentence that announces the move is only tested.
@@ -67,8 +68,9 @@ Proved, with where each proof stops:
   its rack than the letter that it plays is only tested.
 - **The tiles.** Any list gives 100 to 125, none is made or lost in the deal or in play, and the bag
   never runs out. Each letter's share, and the shuffle, are only tested.
-- **The options.** The game has the side, level and seed that you asked for, and the title is made
-  from the same list, level and seed. The defaults and the title's wording are only tested.
+- **The options.** The game is set up with the side, level and seed that you asked for, and the title
+  is made from the same list, level and seed. That the level changes the play and the seed changes
+  the deal is only tested, as are the defaults and the title's wording.
 - **A game can be finished.** The computer comes to a legal move whenever a square is empty. No line
   that you type can hang the game or crash it, except in four functions that lay out text:
   `marked_line`, `message`, `promise_mark` and `side_by_side`. Their indexes and numbers are checked
@@ -78,4 +80,5 @@ Proved, with where each proof stops:
 Also only tested: that the prompt lists your rack, that `fits` looks at the line that you name, what
 `promise`, `fits` and `check` answer, how the sheet is drawn, that each reply is printed, the exit
 codes, and how well the computer plays. One test plays whole games through the command line, and
-checks each sheet, total and verdict against a referee who only reads the screen.
+checks each sheet, total and verdict against a referee who only reads the screen. Another checks
+`fits` and the dashes of `promise` at every turn, by laying out words with the tiles that are left.
