@@ -1,5 +1,4 @@
 // The set of tiles that a game is played with, and what can still be written with them.
-import arrays
 import ./sheet { Direction, Letter, Line, Position, Sheet, blank, line_size }
 import ./word_list { WordList }
 
@@ -66,7 +65,8 @@ pub fn TileSet.letters(self) -> List<Letter> {
 pub type Supply { counts: [Int; alphabet_size] }
 
 pub fn TileSet.supply(self, sheet: Sheet, direction: Direction, number: Position) -> Supply {
-  var counts = arrays.map(@counts, count => Int(count))
+  var counts = [0; alphabet_size]
+  for at, count in @counts { counts[at] = count }
   for other in 0..line_size {
     if other == number { continue }
     for at, square in sheet.line(direction, other) {
