@@ -1,21 +1,7 @@
 # Notes
 
 ## Open questions
-SPEC.md is a brief, so these were decided here. The owner may want them otherwise.
-- **How large is the sheet, and how much is written in a turn?** Six squares by six, and one letter
-  in any empty square, so each side writes 18 letters.
-- **What is a word worth?** 1, 3, 6, 10 or 15 points, for 2 to 6 letters. One letter is no word.
-- **Must a word stand clear of its neighbors?** No. A full sheet has no gaps, so any run of squares
-  counts, and two scoring words may touch.
-- **Who is the second writer?** Always the computer. Two people at one terminal couldn't hide their
-  racks from each other.
-- **Should the tiles be able to spell every listed word?** They can't. The built-in list gives one Z
-  and two F's, so 35 of its words, such as PIZZA and FLUFF, can never score. More tiles would mend
-  that, but would change every seed's deal.
-- **Should `fits` look for pairs of words?** It tries one at a time. With the list BED, OBE and DOG,
-  it says that no word can improve `.BED..`, though OBE and DOG together would.
-- **Should the seed stay secret until the game ends?** It's printed at the start, so a player who
-  starts a second game with it, on the other side, sees the computer's first rack.
+None.
 
 ## Rules that must always hold
 1. Only words in the agreed list score.
@@ -25,11 +11,17 @@ SPEC.md is a brief, so these were decided here. The owner may want them otherwis
 5. We take turns, each writing one letter from our own rack, and a refused move costs me nothing.
 6. The computer never sees my rack.
 7. The computer always has a legal move, so every game can be finished.
+8. Advice is true. Unless the computer takes a square first, each move of a plan is accepted, and
+   those letters alone raise both totals by exactly what was shown.
+9. Advice uses only what I can see: it's the same whatever the computer's rack and the bag hold.
+10. Asking costs nothing and tells the computer nothing. The game goes exactly as if I hadn't asked.
 
 ## Other rules that a player would notice
 - A rack is refilled after every move. Nobody can pass or exchange tiles.
 - The bag has 100 to 125 tiles, in proportion to the letters of the list's playable words. Every
   letter that those use has at least one tile, and no other letter has any.
+- The tiles needn't spell every listed word. 35 built-in words, such as PIZZA, can never score.
+- Any run of squares can be a word, so two scoring words may touch.
 - A word may score more than once, even in one line. Equal totals are a draw.
 - If several sets of words tie for a line's best score, just one of them is shown.
 - Case is ignored, in a list and in what's typed. An entry that isn't 2 to 6 letters from A to Z is
@@ -40,7 +32,23 @@ SPEC.md is a brief, so these were decided here. The owner may want them otherwis
   column first, so `e 4c` is refused.
 - An empty line shows the sheet.
 - The computer uses no chance: the same seed, list, options and moves give the same game.
-- `promise`, `fits` and `check` cost no turn, and don't look at either rack.
+- The seed is printed at the start, though a second game with it can show the computer's first rack.
+- No question costs a turn. `plan` and `threats` look at my rack, and the others at neither rack.
 - `promise`, `fits` and the computer count on a word only if the tiles that aren't on the sheet yet
   could finish it. The odds of doing so are still estimated from the whole set.
 - `check` says so if a listed word needs more tiles of a letter than the whole set has.
+- A plan is a listed word at one place in one of my lines. It agrees with the letters there, and I
+  have a tile and a turn, counting this one, for each missing letter. Once written, it raises the
+  line's score and belongs to a best set of words for that line (any, if several tie).
+- Plans rank by my rise less the computer's, divided exactly by the number of moves, even if that's
+  zero or negative. Ties go to fewer moves, then the earlier word, line and start.
+- `plan` goes down the ranking, and skips a plan whose line or word has been shown. `plan 4` ranks
+  that line alone, and shows up to five plans, each word once.
+- `plan` refuses one of the computer's lines by saying which way I score, and any other bad line
+  name as `fits` does.
+- A threat is an empty square where one letter would raise the computer's total. A letter counts
+  only if one of its tiles is neither on the sheet nor in my rack.
+- A threat shows its greatest rise with each letter that makes it, and then the letters of my rack
+  that would give the computer least there, even if that's as much as the threat or more.
+- `threats` shows up to five: greatest rise first, then the earlier row, then the earlier column.
+  There are none once the computer has no turn left.
