@@ -1,13 +1,7 @@
-import ./game { Game, Rack }
-import ./helpers { list_of, sheet_of }
+import ./game { Game }
+import ./helpers { list_of, rack_of, sheet_of }
 import ./scoring { score }
 import ./sheet { spelled }
-
-fn rack_of(letters: Str) -> Rack {
-  var rack: Rack = ['A'; rack_size]
-  for at, letter in letters.bytes { rack[at] = letter }
-  rack
-}
 
 fn move_at(row: Int, column: Int, letter: Letter) -> Move {
   Move { square: Square { row, column }, letter }

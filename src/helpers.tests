@@ -1,4 +1,5 @@
 // Short ways to set up a position, and a slow way to score one, for the tests of several modules.
+import ./game { Rack, rack_size }
 import ./sheet { Letter, Line, Sheet, Square, blank, line_size }
 import ./word_list { WordList }
 
@@ -22,6 +23,12 @@ pub fn sheet_of(rows: Str) -> Sheet {
   }
 
   drawn
+}
+
+pub fn rack_of(letters: Str) -> Rack {
+  var rack: Rack = ['A'; rack_size]
+  for at, letter in letters.bytes { rack[at] = letter }
+  rack
 }
 
 pub fn list_of(words: Str) -> WordList { WordList.parse(words) else panic("no playable word") }

@@ -1,5 +1,5 @@
 // Scores a line by its best set of nonoverlapping words, and a sheet by its lines.
-import ./sheet { Direction, Line, Sheet, line_size }
+import ./sheet { Direction, Line, Sheet, blank, line_size }
 import ./word_list { WordList }
 
 // A place between two squares of a line, or at one of its ends.
@@ -138,6 +138,14 @@ fn Reading.add(edit self, span: Span) {
   @points += span.points()
 }
 
+// Returns whether the span is a word of any best set, of which `best_reading` gives just one.
+pub fn is_in_best_set(span: Span, line: Line, list: WordList) -> Bool {
+  var rest = line
+  for at in span.start..span.end { rest[at] = blank }
+  list.has(line[span.start..span.end])
+    and span.points() + best_reading(rest, list).points == best_reading(line, list).points
+}
+
 pub fn score(sheet: Sheet, direction: Direction, list: WordList) -> Int {
   claim result == range_list(0, line_size)
     .sum(number => best_reading(sheet.line(direction, number), list).points)
@@ -145,6 +153,19 @@ pub fn score(sheet: Sheet, direction: Direction, list: WordList) -> Int {
   var total = 0
   for number in 0..line_size {
     total += best_reading(sheet.line(direction, number), list).points
+  }
+
+  total
+}
+
+// Returns how much a side's total goes up from one sheet to another.
+pub fn rise(before: Sheet, after: Sheet, direction: Direction, list: WordList) -> Int {
+  var total = 0
+  for number in 0..line_size {
+    (was, now) = (before.line(direction, number), after.line(direction, number))
+    if now != was {
+      total += best_reading(now, list).points - best_reading(was, list).points
+    }
   }
 
   total

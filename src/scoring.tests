@@ -42,6 +42,18 @@ test "a word doesn't run on into the next line" {
   expect score(sheet_of("....CA T"), each(Direction.all), list_of("cat")) == 0
 }
 
+test "a word is in a best set if it ties, but not if it's beaten or isn't listed" {
+  (line, list) = (line_of("CATEN"), list_of("cat ten at"))
+  expect is_in_best_set(each(Span { start: 0, end: 3 }, Span { start: 2, end: 5 }), line, list)
+  expect not is_in_best_set(Span { start: 1, end: each(3, 4) }, line, list)
+}
+
+test "a rise leaves out the points that a longer word takes over" {
+  (before, after, list) = (sheet_of("CAR"), sheet_of("CART .T.O"), list_of("car cart at to"))
+  expect rise(before, after, :across, list) == 3
+  expect rise(before, after, :down, list) == 2
+}
+
 // With only two letters, generated words often overlap.
 type Mark = a | b
 type Word = List<Mark> where 2 <= it.size <= 6

@@ -32,6 +32,14 @@ claim every direction: Direction { direction.other() != direction }
 
 pub data Square { row: Position, column: Position }
 
+// Returns the square that's this far along a line.
+pub fn Square.in_line(direction: Direction, number: Position, offset: Position) -> Square {
+  match direction {
+    :across => Square { row: number, column: offset }
+    :down => Square { row: offset, column: number }
+  }
+}
+
 // Returns the number of the line that runs through this square in a direction.
 pub fn Square.line(self, direction: Direction) -> Position {
   match direction {

@@ -12,6 +12,7 @@ test "a square is found at its offset in its line" (square: Square, direction: D
   var drawn = Sheet.new()
   drawn.write(square, 'Q')
   expect drawn.line(direction, square.line(direction)).find('Q') == square.offset(direction)
+  expect Square.in_line(direction, square.line(direction), square.offset(direction)) == square
 }
 
 test "a sheet is full once all 36 squares are written in" {
