@@ -8,6 +8,8 @@ pub type Command =
   | promise
   | check(Text)
   | fits(Direction, Position)
+  | plan
+  | plan_line(Direction, Position)
   | help
   | quit
 
@@ -23,17 +25,25 @@ pub fn Command.parse(line: [u8]) -> Command {
     [] | ["SHEET"] => :sheet
     ["PROMISE"] => :promise
     ["CHECK", word] => :check(word)
-    ["FITS", name] => parse_fits(name)
+    ["FITS", name] => {
+      (direction, number) = parse_line_name(name)
+      :fits(direction, number)
+    }
+    ["PLAN"] => :plan
+    ["PLAN", name] => {
+      (direction, number) = parse_line_name(name)
+      :plan_line(direction, number)
+    }
     ["HELP"] | ["?"] => :help
     ["QUIT"] => :quit
     else => :write(parse_move(words))
   }
 }
 
-fn parse_fits(text: Str) -> Command {
+fn parse_line_name(text: Str) -> (Direction, Position) {
   match text.bytes {
-    [row] if row.is_digit() => :fits(:across, position(row, '1'))
-    [column] if column.is_letter() => :fits(:down, position(column, 'A'))
+    [row] if row.is_digit() => (:across, position(row, '1'))
+    [column] if column.is_letter() => (:down, position(column, 'A'))
     else => fail Mistake.unknown
   }
 }

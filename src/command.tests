@@ -41,6 +41,9 @@ test "the other commands" {
   expect Command.parse("check Ink") == :check("INK")
   expect Command.parse("fits 6") == :fits(:across, 5)
   expect Command.parse("fits b") == :fits(:down, 1)
+  expect Command.parse("Plan") == :plan
+  expect Command.parse("plan 6") == :plan_line(:across, 5)
+  expect Command.parse("plan b") == :plan_line(:down, 1)
   expect Command.parse("Quit") == :quit
 }
 

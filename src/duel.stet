@@ -7,6 +7,7 @@ import ./computer { Computer, Level }
 import ./display
 import ./game { Game, Move, View }
 import ./lookup
+import ./plans
 import ./scoring { score }
 import ./sheet { Direction, Sheet, Square, spelled }
 import ./tiles { TileSet }
@@ -22,6 +23,8 @@ const help = """
     sheet       show the sheet and the scores
     promise     show which squares still hold promise for each side
     fits 4      list words that would improve row 4, or with a letter, a column
+    plan        suggest a word from your rack for each of your lines, and where to write it
+    plan 4      suggest up to five for row 4, or with a letter, a column
     check ink   ask whether a word is in the list
     help        show this page
     quit        leave the sheet unfinished
@@ -130,6 +133,8 @@ pub fn Duel.respond(edit self, line: [u8]) -> Text {
       supply = @computer.index.tiles.supply(@game.sheet, direction, number)
       lookup.fits(@game.sheet.line(direction, number), @list, supply)
     }
+    :plan => plans.for_sheet(@game.view(@you), @list)
+    :plan_line(direction, number) => plans.for_line(direction, number, @game.view(@you), @list)
     :help => help
     :quit => @quit()
   }

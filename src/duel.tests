@@ -116,6 +116,55 @@ test "check warns of a word that needs more tiles than there are" {
   expect duel.respond("check quiz") == "QUIZ is in the list, and is worth 6 points."
 }
 
+fn built_in_duel(you: Direction, level: Level, seed: Int, moves: [Str]) -> Duel {
+  var duel = Duel.new(WordList.built_in(), you, level, seed)
+  _ = duel.begin()
+  for move in moves { _ = duel.respond(move) }
+  duel
+}
+
+test "advice on an empty sheet" {
+  var duel = built_in_duel(:across, :steady, 7, [])
+  expect duel.respond("plan c") == "You score across, so name a row."
+  expect duel.respond("plan") == """
+    EXTRAS in row 1: a1 e, b1 x, c1 t, d1 r, e1 a, f1 s (you +15, computer +0)
+    RAWEST in row 2: a2 r, b2 a, c2 w, d2 e, e2 s, f2 t (you +15, computer +0)
+    WATERS in row 3: a3 w, b3 a, c3 t, d3 e, e3 r, f3 s (you +15, computer +0)
+    ASTER in row 4: a4 a, b4 s, c4 t, d4 e, e4 r (you +10, computer +0)
+    EXTRA in row 5: a5 e, b5 x, c5 t, d5 r, e5 a (you +10, computer +0)
+    RATES in row 6: a6 r, b6 a, c6 t, d6 e, e6 s (you +10, computer +0)
+    """
+}
+
+test "advice after two moves across" {
+  var duel = built_in_duel(:across, :steady, 7, ["a1 e", "d1 a"])
+  expect duel.respond("plan 1") == """
+    BAR in row 1: e1 r (you +3, computer +0)
+    BAT in row 1: e1 t (you +3, computer +0)
+    BAIT in row 1: e1 i, f1 t (you +6, computer +0)
+    BARE in row 1: e1 r, f1 e (you +6, computer +0)
+    BARS in row 1: e1 r, f1 s (you +6, computer +0)
+    """
+}
+
+test "advice after three moves down" {
+  var duel = built_in_duel(:down, :gentle, 2, ["d2 g", "d3 r", "d4 e"])
+  expect duel.respond("plan 4") == "You score down, so name a column."
+  expect duel.respond("plan d") == """
+    EGRET in column d: d5 t (you +10, computer +0)
+    GREW in column d: d5 w (you +6, computer +0)
+    EGO in column d: d5 g, d6 o (you +3, computer +0)
+    ERG in column d: d5 r, d6 g (you +3, computer +0)
+    OR in column d: d5 o, d6 r (you +1, computer +0)
+    """
+}
+
+test "plan refuses a bad line name as fits does" {
+  var duel = small_duel(each(Direction.all), :steady, 1)
+  name = each("0", "7", "g", "12", "c4", "?", "é", "1 2")
+  expect duel.respond("plan {name}") == duel.respond("fits {name}")
+}
+
 test "a game ends after 18 moves each, with a verdict" {
   var duel = small_duel(each(Direction.all), each(Level.all), 3)
   for turn in 1..=18 {

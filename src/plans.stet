@@ -1,9 +1,15 @@
 // Advises the player on the words that their own rack can make. It's given a View, and never a
 // Game, so it can't see the computer's rack or the bag.
+import ./display { line_name, square_name }
 import ./game { Move, View }
 import ./scoring { Span, is_in_best_set, rise }
-import ./sheet { Letter, Position, Square, blank, line_size }
+import ./sheet { Direction, Position, Square, blank, line_size }
 import ./word_list { WordList }
+
+const max_shown_for_line = 5
+
+// Any number of moves from 1 to 6 divides this, so points per move can be compared exactly.
+const parts_per_point = 60
 
 // A word at one place in one of the player's lines, and the moves that would finish it.
 data Plan {
@@ -50,4 +56,56 @@ fn plans_in(number: Position, view: View, list: WordList) -> List<Plan> {
   }
 
   found
+}
+
+fn Plan.lead_per_move(self) -> Int {
+  (@your_rise - @computer_rise) * parts_per_point / @moves.size
+}
+
+fn ranked(plans: [Plan]) -> List<Plan> {
+  plans.sorted_by(
+    plan => (-plan.lead_per_move(), plan.moves.size, plan.word[..], plan.number, plan.span.start)
+  )
+}
+
+fn line_title(direction: Direction, number: Position) -> Text {
+  "{direction.line_noun} {line_name(direction, number)}"
+}
+
+fn Plan.describe(self, you: Direction) -> Text {
+  typed = @moves.map(move => "{square_name(move.square)} {Char(move.letter.lower_ascii())}")
+  rises = "you +{@your_rise}, computer +{@computer_rise}"
+  "{@word} in {line_title(you, @number)}: {typed.join(", ")} ({rises})"
+}
+
+// Shows the best plans that share neither a line nor a word.
+pub fn for_sheet(view: View, list: WordList) -> Text {
+  var found = List<Plan>(), shown = List<Plan>()
+  for number in 0..line_size { found.append(plans_in(number, view, list)) }
+  for plan in ranked(found) {
+    if not shown.any(better => better.number == plan.number or better.word == plan.word) {
+      shown.push(plan)
+    }
+  }
+
+  if shown.is_empty() { return "Your rack has no plan." }
+  shown.map(plan => plan.describe(view.direction)).join("\n")
+}
+
+// Shows one line's best words, each in its best place.
+pub fn for_line(direction: Direction, number: Position, view: View, list: WordList) -> Text {
+  you = view.direction
+  if direction != you { return "You score {you.name}, so name a {you.line_noun}." }
+
+  var shown = List<Plan>()
+  for plan in ranked(plans_in(number, view, list)) {
+    if shown.size == max_shown_for_line { break }
+    if not shown.any(better => better.word == plan.word) { shown.push(plan) }
+  }
+
+  if shown.is_empty() {
+    return "Your rack has no plan for {line_title(you, number)}."
+  }
+
+  shown.map(plan => plan.describe(you)).join("\n")
 }

@@ -32,3 +32,33 @@ test "a word that's already there, or only equals the line's score, is no plan" 
 test "a plan's word may tie with another for the same squares, but not lose to it" {
   expect found("CA.ENX", "TZZZZZZ", "at cat ten") == "CAT 0, TEN 2"
 }
+
+test "a plan that hands the computer a word ranks lower" {
+  (view, list) = (across("C.T .T . . . .....C", "AOOOOOO"), list_of("cat cot at"))
+  expect for_line(:across, 2, view, list) == "Your rack has no plan for row 3."
+  expect for_line(:across, 0, view, list) == """
+    COT in row 1: b1 o (you +3, computer +0)
+    CAT in row 1: b1 a (you +3, computer +1)
+    """
+}
+
+test "with one turn left, only a plan of one move is shown" {
+  (rows, list) = ("C..TTT" + " TTTTTT".repeat(5), list_of("cat cot at"))
+  expect for_sheet(across(rows, "AOOOOOT"), list) == "AT in row 1: c1 a (you +1, computer +1)"
+  expect for_sheet(across(rows, "OOOOOOO"), list) == "Your rack has no plan."
+}
+
+test "a plan is shown even if it gives the computer more" {
+  view = View { ..across("C.TTTT" + " TTTTTT".repeat(5), "AOOOOOT"), direction: :down }
+  list = list_of("cat cot at")
+  expect for_sheet(view, list) == "AT in column b: b1 a (you +1, computer +3)"
+  expect for_line(:down, 2, view, list) == "Your rack has no plan for column c."
+}
+
+test "points per move aren't rounded" {
+  // That's 2.5 a move against 2. Rounded down, they'd tie, and the shorter plan would come first.
+  expect for_sheet(across("", "PLANETZ"), list_of("plane planet")) == """
+    PLANET in row 1: a1 p, b1 l, c1 a, d1 n, e1 e, f1 t (you +15, computer +0)
+    PLANE in row 2: a2 p, b2 l, c2 a, d2 n, e2 e (you +10, computer +0)
+    """
+}

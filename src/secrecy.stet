@@ -39,11 +39,26 @@ pub proof fn answer_ignores_your_rack(duel: Duel, other_game: Game, line: [u8]) 
   }
 }
 
-// Any line but a move gets the same reply whatever both racks and the bag hold.
+spec fn asks_for_advice(line: [u8]) -> Bool {
+  Command.parse(line) returns command and command is :plan | :plan_line(_, _)
+}
+
+// Advice is the same whatever the computer's rack and the bag hold.
+pub proof fn advice_uses_only_your_view(duel: Duel, other_game: Game, line: [u8]) {
+  require duel.game.turn == duel.you and other_game.turn == duel.you
+  require other_game.view(duel.you) == duel.game.view(duel.you)
+  claim if asks_for_advice(line) {
+    duel.reply_to(line) == Duel { ..duel, game: other_game }.reply_to(line)
+  }
+}
+
+// Any line but a move or a request for advice gets the same reply whatever both racks and the bag
+// hold.
 pub proof fn questions_ignore_both_racks(duel: Duel, other_game: Game, line: [u8]) {
   require duel.game.turn == duel.you and other_game.turn == duel.you
   require other_game.sheet == duel.game.sheet
   claim Command.parse(line) returns :write(_)
+    or asks_for_advice(line)
     or duel.reply_to(line) == Duel { ..duel, game: other_game }.reply_to(line)
 }
 

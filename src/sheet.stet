@@ -18,9 +18,9 @@ pub type Position = Int where 0 <= it < line_size
 pub type Line = [u8; line_size]
 
 // A direction also names the writer who scores in it.
-pub table Direction | title: Str {
-  across            | "Across"
-  down              | "Down"
+pub table Direction | title: Str | line_noun: Str {
+  across            | "Across"   | "row"
+  down              | "Down"     | "column"
 }
 
 pub table Direction.other(self) -> Direction {
