@@ -99,12 +99,6 @@ spec fn are_small(threats: [Threat]) -> Bool {
   threats.size <= 26 and every threat in threats { -200 <= threat.tiles <= 200 }
 }
 
-spec fn Computer.unseen_below(self, view: View, limit: Int) -> Int {
-  @index.tiles.count_below(limit)
-    - view.sheet.count_below(limit)
-    - view.rack.count(tile => tile < limit)
-}
-
 // Returns the advantage of the opponent's best reply, on average over every rack that they could
 // have.
 fn Computer.expected_reply(self, view: View, move: Move) -> F64 {
@@ -117,23 +111,15 @@ fn Computer.expected_reply(self, view: View, move: Move) -> F64 {
     invariant threats.size == letter - 'A' and are_small(threats)
 
     // In the end this is at least 57: of 100 tiles or more, at most 36 are placed and 7 are held.
-    invariant threats.sum(threat => threat.tiles) == @unseen_below(view, letter)
+    invariant threats.sum(threat => threat.tiles) == view.unseen_below(@index.tiles, letter)
 
     replies =
       squares.map(square => @advantage(after, Move { square, letter }, view.direction.other()))
     advantage = replies.max() else return 0.0  // The move filled the sheet.
-    threats.push(Threat { advantage, tiles: @unseen(view, letter) })
+    threats.push(Threat { advantage, tiles: view.unseen(@index.tiles, letter) })
   }
 
   expected_best(threats)
-}
-
-// Counts the tiles of a letter that are in the bag or the opponent's rack.
-fn Computer.unseen(self, view: View, letter: Letter) -> Int {
-  claim result == @unseen_below(view, letter + 1) - @unseen_below(view, letter)
-  claim -200 <= result <= 200
-
-  @index.tiles.count(letter) - view.sheet.count(letter) - view.rack.count(tile => tile == letter)
 }
 
 // Returns the average of the best threat in a rack that's drawn from all of the threats' tiles.

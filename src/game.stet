@@ -40,6 +40,18 @@ pub spec fn View.after(self, move: Move) -> View {
   View { ..self, sheet: @sheet.with_letter(move.square, move.letter) }
 }
 
+pub spec fn View.unseen_below(self, set: TileSet, limit: Int) -> Int {
+  set.count_below(limit) - @sheet.count_below(limit) - @rack.count(tile => tile < limit)
+}
+
+// Counts the tiles of a letter that are in the bag or the opponent's rack.
+pub fn View.unseen(self, set: TileSet, letter: Letter) -> Int {
+  claim result == @unseen_below(set, letter + 1) - @unseen_below(set, letter)
+  claim -200 <= result <= 200
+
+  set.count(letter) - @sheet.count(letter) - @rack.count(tile => tile == letter)
+}
+
 // The same tiles and seed always give the same deal.
 pub fn Game.deal(set: TileSet, seed: Int) -> Game {
   // Across starts, on an empty sheet, and the game has just the set's tiles.
