@@ -10,6 +10,7 @@ pub type Command =
   | fits(Direction, Position)
   | plan
   | plan_line(Direction, Position)
+  | threats
   | help
   | quit
 
@@ -34,6 +35,7 @@ pub fn Command.parse(line: [u8]) -> Command {
       (direction, number) = parse_line_name(name)
       :plan_line(direction, number)
     }
+    ["THREATS"] => :threats
     ["HELP"] | ["?"] => :help
     ["QUIT"] => :quit
     else => :write(parse_move(words))

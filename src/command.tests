@@ -44,6 +44,7 @@ test "the other commands" {
   expect Command.parse("Plan") == :plan
   expect Command.parse("plan 6") == :plan_line(:across, 5)
   expect Command.parse("plan b") == :plan_line(:down, 1)
+  expect Command.parse("threats") == :threats
   expect Command.parse("Quit") == :quit
 }
 

@@ -10,6 +10,7 @@ import ./lookup
 import ./plans
 import ./scoring { score }
 import ./sheet { Direction, Sheet, Square, spelled }
+import ./threats
 import ./tiles { TileSet }
 import ./word_list { WordList }
 
@@ -25,6 +26,7 @@ const help = """
     fits 4      list words that would improve row 4, or with a letter, a column
     plan        suggest a word from your rack for each of your lines, and where to write it
     plan 4      suggest up to five for row 4, or with a letter, a column
+    threats     show where one letter would score for the computer, and how to block it
     check ink   ask whether a word is in the list
     help        show this page
     quit        leave the sheet unfinished
@@ -135,6 +137,7 @@ pub fn Duel.respond(edit self, line: [u8]) -> Text {
     }
     :plan => plans.for_sheet(@game.view(@you), @list)
     :plan_line(direction, number) => plans.for_line(direction, number, @game.view(@you), @list)
+    :threats => threats.for_sheet(@game.view(@you), @list, @computer.index.tiles)
     :help => help
     :quit => @quit()
   }

@@ -125,6 +125,7 @@ fn built_in_duel(you: Direction, level: Level, seed: Int, moves: [Str]) -> Duel 
 
 test "advice on an empty sheet" {
   var duel = built_in_duel(:across, :steady, 7, [])
+  expect duel.respond("threats") == "No threats."
   expect duel.respond("plan c") == "You score across, so name a row."
   expect duel.respond("plan") == """
     EXTRAS in row 1: a1 e, b1 x, c1 t, d1 r, e1 a, f1 s (you +15, computer +0)
@@ -145,6 +146,13 @@ test "advice after two moves across" {
     BARE in row 1: e1 r, f1 e (you +6, computer +0)
     BARS in row 1: e1 r, f1 s (you +6, computer +0)
     """
+
+  // EX is listed, but the player holds the only X, so at a2 it's neither a threat nor a block.
+  expect duel.respond("threats") == """
+    d3: computer +2 with H K P; block with E I R S T W X (computer +0)
+    a2: computer +1 with H; block with E I R S T W (computer +0)
+    c2: computer +1 with E Y; block with I R S T W X (computer +0)
+    """
 }
 
 test "advice after three moves down" {
@@ -156,6 +164,13 @@ test "advice after three moves down" {
     EGO in column d: d5 g, d6 o (you +3, computer +0)
     ERG in column d: d5 r, d6 g (you +3, computer +0)
     OR in column d: d5 o, d6 r (you +1, computer +0)
+    """
+  expect duel.respond("threats") == """
+    b3: computer +2 with F N T; block with B G O R U W (computer +0)
+    e3: computer +2 with B C E; block with G O R T U W (computer +0)
+    c1: computer +1 with B H M W Y; block with G O R T U (computer +0)
+    e1: computer +1 with H X; block with B G O R T U W (computer +0)
+    c4: computer +1 with B H M W Y; block with G O R T U (computer +0)
     """
 }
 
