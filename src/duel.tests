@@ -1,6 +1,7 @@
 import ./helpers { list_of, slow_points }
 import ./promise { Index }
 import ./sheet { blank }
+import ./slow_adviser { SlowAdviser }
 
 fn small_duel(you: Direction, level: Level, seed: Int) -> Duel {
   var duel = Duel.new(list_of("at to ten net note tone atone letter"), you, level, seed)
@@ -356,5 +357,33 @@ test "check gives a word's worth just if the tiles can spell it" {
   for word in duel.list.words.map(letters => letters.utf8_lossy()) {
     expect duel.respond("check {word}").contains("is worth")
       == (laid_out(word, 0, "......", loose) is not none)
+  }
+}
+
+fn Duel.check_advice(edit self, words: [Text]) {
+  model = SlowAdviser {
+    squares: [0, 1, 2, 3, 4, 5].flat_map(row => concat([@game.sheet.line(:across, row)])),
+    is_across: @you == :across,
+    rack: concat([@game.view(@you).rack]),
+    tiles: concat([TileSet.for_list(@list).letters()]),
+    words,
+  }
+
+  by_line = [0, 1, 2, 3, 4, 5].map(number => @respond("plan {display.line_name(@you, number)}"))
+  expect [@respond("plan")] + by_line == model.plans()
+  expect @respond("threats") == model.threats()
+}
+
+// These often overlap and tie, and most racks can make several of them.
+const dense_words = "AN AT NO ON TO ANT NOT TAN TON TOO ANON ONTO TOOT TANTO TATTOO"
+
+test "at every turn, plan and threats agree with a slow model" (seed: Int) {
+  set_time_limit(120s)
+  words = each(sparse_words(seed), dense_words.words().map(word => "{word}"))
+  var duel = Duel.new(list_of(words.join(" ")), each(Direction.all), :gentle, seed)
+  _ = duel.begin()
+  for turn in 0..18 {
+    duel.check_advice(words)
+    _ = duel.type_a_move(turn * 5)
   }
 }
