@@ -387,3 +387,51 @@ test "at every turn, plan and threats agree with a slow model" (seed: Int) {
     _ = duel.type_a_move(turn * 5)
   }
 }
+
+// Types a plan's moves as they were printed. Returns false if the computer takes a square first.
+fn Duel.follow(edit self, plan: Str) -> Bool {
+  before = @game.sheet
+  var alone = copy before
+  (moves, rises) = (plan.cut_text(": ").1 else panic("no moves")).cut_text(" (")
+  for typed in moves.split_text(", ") {
+    :write(move) = Command.parse(typed) else panic("not a move")
+    expect alone.at(move.square) == blank
+    if @game.sheet.at(move.square) != blank { return false }
+
+    _ = @respond(typed)
+    expect @game.sheet.at(move.square) == move.letter
+    alone.write(move.square, move.letter)
+  }
+
+  yours = score(alone, @you, @list) - score(before, @you, @list)
+  theirs = score(alone, @you.other(), @list) - score(before, @you.other(), @list)
+  expect rises == "you +{yours}, computer +{theirs})"
+  true
+}
+
+test "each plan can be typed as it's shown, and its letters add what it says" (seed: Int) {
+  set_time_limit(120s)
+  var duel = Duel.new(list_of(dense_words), each(Direction.all), :gentle, seed), finished = 0
+  _ = duel.begin()
+  for turn in 0..18 {
+    for plan in duel.respond("plan").lines().filter(line => line != "Your rack has no plan.") {
+      var trial = copy duel
+      if trial.follow(plan) { finished += 1 }
+    }
+
+    _ = duel.type_a_move(turn * 5)
+  }
+
+  expect finished > 0
+}
+
+test "a game goes the same way whether or not the player asks for advice" {
+  (you, level) = (each(Direction.all), each(Level.all))
+  var silent = small_duel(you, level, 3), curious = small_duel(you, level, 3)
+  for turn in 0..18 {
+    for question in ["plan", "plan 1", "plan a", "threats"] { _ = curious.respond(question) }
+    expect curious.respond("sheet") == silent.respond("sheet")
+    expect curious.type_a_move(turn * 5) == silent.type_a_move(turn * 5)
+    expect curious.game == silent.game
+  }
+}

@@ -37,3 +37,8 @@ awk 'BEGIN {
 }' > words
 expect_finished_game --level sharp --words words
 grep -q '(900,000 skipped)' out
+
+# Advice is given with that list too.
+printf 'plan\nplan a\nthreats\n' | "$PROGRAM" --words words --side down --seed 1 > out
+grep -Eq '^([A-Z]+ in column a: |Your rack has no plan for column a)' out
+grep -q '^No threats' out
