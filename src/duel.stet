@@ -110,6 +110,9 @@ pub fn Duel.respond(edit self, line: [u8]) -> Text {
     @game == old @game
   }
 
+  // Asking for advice changes nothing at all, so the game goes on as if the player hadn't asked.
+  claim if asks_for_advice(line) { identical(self, old self) }
+
   // The move that finishes the sheet is answered with the right winner and both totals.
   claim if @game.sheet != old @game.sheet and @game.sheet.is_full() { @names_winner(result) }
 

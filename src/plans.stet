@@ -2,7 +2,7 @@
 // Game, so it can't see the computer's rack or the bag.
 import ./display { line_name, square_name }
 import ./game { Move, View }
-import ./scoring { Span, is_in_best_set, rise }
+import ./scoring { Rise, Span, is_in_best_set, rise }
 import ./sheet { Direction, Position, Square, blank, line_size }
 import ./word_list { WordList }
 
@@ -17,9 +17,9 @@ data Plan {
   number: Position,
   span: Span,
   moves: List<Move>,
-  your_rise: Int,
-  computer_rise: Int,
-}
+  your_rise: Rise,
+  computer_rise: Rise,
+} where not moves.is_empty()
 
 // It's the player's turn, so they get the odd square.
 fn turns_left(view: View) -> Int { view.sheet.empty_squares().size.ceil_div(2) }

@@ -158,10 +158,23 @@ pub fn score(sheet: Sheet, direction: Direction, list: WordList) -> Int {
   total
 }
 
+spec fn first_lines_score(count: Edge, sheet: Sheet, direction: Direction, list: WordList) -> Int {
+  range_list(0, count).sum(number => best_reading(sheet.line(direction, number), list).points)
+}
+
+// A total is at most 90, for six lines of 15 points.
+pub type Rise = Int where -90 <= it <= 90
+
 // Returns how much a side's total goes up from one sheet to another.
-pub fn rise(before: Sheet, after: Sheet, direction: Direction, list: WordList) -> Int {
+pub fn rise(before: Sheet, after: Sheet, direction: Direction, list: WordList) -> Rise {
+  claim result == score(after, direction, list) - score(before, direction, list)
+
   var total = 0
   for number in 0..line_size {
+    invariant total
+      == first_lines_score(number, after, direction, list)
+        - first_lines_score(number, before, direction, list)
+
     (was, now) = (before.line(direction, number), after.line(direction, number))
     if now != was {
       total += best_reading(now, list).points - best_reading(was, list).points

@@ -29,6 +29,8 @@ fn threat_at(square: Square, view: View, list: WordList, set: TileSet) -> Threat
 
   var unseen = List<(Letter, Int)>(), held = List<(Letter, Int)>()
   for letter in u8('A')..='Z' {
+    invariant if view.rack[0] < letter { not held.is_empty() }
+
     points = computer_rise(square, letter, view, list)
     if view.unseen(set, letter) > 0 { unseen.push((letter, points)) }
     if view.rack.has(letter) { held.push((letter, points)) }
