@@ -35,6 +35,18 @@ pub spec fn View.allows(self, move: Move) -> Bool {
   @sheet.at(move.square) == blank and @rack.has(move.letter)
 }
 
+// The writer, whose turn it is, has an empty square, a tile and a turn for each of the moves.
+pub spec fn View.allows_all(self, moves: [Move]) -> Bool {
+  (every move in moves { @sheet.at(move.square) == blank })
+    and (every j in 0..moves.size {
+      every i in 0..j { moves[i].square != moves[j].square }
+    })
+    and (every letter: Letter {
+      moves.count(move => move.letter == letter) <= @rack.count_of(letter)
+    })
+    and 2 * moves.size - 1 <= @sheet.squares_with(blank)
+}
+
 // The view once the other writer has made a move.
 pub spec fn View.after(self, move: Move) -> View {
   View { ..self, sheet: @sheet.with_letter(move.square, move.letter) }

@@ -2,8 +2,8 @@
 // Game, so it can't see the computer's rack or the bag.
 import ./display { line_name, square_name }
 import ./game { Move, View }
-import ./scoring { Rise, Span, is_in_best_set, rise }
-import ./sheet { Direction, Position, Square, blank, line_size }
+import ./scoring { Rise, Span, is_in_best_set, rise, score }
+import ./sheet { Direction, Letter, Position, Sheet, Square, blank, line_size }
 import ./word_list { WordList }
 
 const max_shown_for_line = 5
@@ -21,13 +21,42 @@ data Plan {
   computer_rise: Rise,
 } where not moves.is_empty()
 
+spec fn with_moves(sheet: Sheet, moves: [Move]) -> Sheet {
+  last = moves.last() else return sheet
+  with_moves(sheet, moves[..moves.size - 1]).with_letter(last.square, last.letter)
+}
+
+// The player can make the moves, and those letters alone raise both totals by what the plan says.
+spec fn Plan.is_true(self, view: View, list: WordList) -> Bool {
+  (before, after, you) = (view.sheet, with_moves(view.sheet, @moves), view.direction)
+  view.allows_all(@moves)
+    and @your_rise > 0
+    and @your_rise == score(after, you, list) - score(before, you, list)
+    and @computer_rise == score(after, you.other(), list) - score(before, you.other(), list)
+}
+
 // It's the player's turn, so they get the odd square.
-fn turns_left(view: View) -> Int { view.sheet.empty_squares().size.ceil_div(2) }
+fn turns_left(view: View) -> Int { view.sheet.empty_count().ceil_div(2) }
 
 // Returns none if the player can't finish the word there, or if it wouldn't add to their score.
 fn plan_at(word: [u8], number: Position, span: Span, view: View, list: WordList) -> Plan? {
+  claim if result is some(plan) { plan.is_true(view, list) }
+
   var after = view.sheet, moves = List<Move>()
   for offset, letter in word {
+    invariant after == with_moves(view.sheet, moves) and after.keeps_letters_of(view.sheet)
+    invariant every move in moves {
+      view.sheet.at(move.square) == blank and after.at(move.square) != blank
+    }
+
+    invariant every j in 0..moves.size {
+      every i in 0..j { moves[i].square != moves[j].square }
+    }
+
+    invariant every tile: Letter {
+      moves.count(move => move.letter == tile) <= view.rack.count_of(tile)
+    }
+
     square = Square.in_line(view.direction, number, span.start + offset)
     if after.at(square) == letter { continue }
 
@@ -47,6 +76,8 @@ fn plan_at(word: [u8], number: Position, span: Span, view: View, list: WordList)
 }
 
 fn plans_in(number: Position, view: View, list: WordList) -> List<Plan> {
+  claim every plan in result { plan.is_true(view, list) }
+
   var found = List<Plan>()
   for word in list.words {
     for start in 0..=line_size - word.size {
@@ -68,6 +99,34 @@ fn ranked(plans: [Plan]) -> List<Plan> {
   )
 }
 
+// Returns the best plans that share neither a line nor a word.
+fn best_on_sheet(view: View, list: WordList) -> List<Plan> {
+  claim every plan in result { plan.is_true(view, list) }
+
+  var found = List<Plan>(), best = List<Plan>()
+  for number in 0..line_size { found.append(plans_in(number, view, list)) }
+  for plan in ranked(found) {
+    if not best.any(better => better.number == plan.number or better.word == plan.word) {
+      best.push(plan)
+    }
+  }
+
+  best
+}
+
+// Returns one line's best words, each in its best place.
+fn best_in_line(number: Position, view: View, list: WordList) -> List<Plan> {
+  claim every plan in result { plan.is_true(view, list) }
+
+  var best = List<Plan>()
+  for plan in ranked(plans_in(number, view, list)) {
+    if best.size == max_shown_for_line { break }
+    if not best.any(better => better.word == plan.word) { best.push(plan) }
+  }
+
+  best
+}
+
 fn line_title(direction: Direction, number: Position) -> Text {
   "{direction.line_noun} {line_name(direction, number)}"
 }
@@ -78,31 +137,17 @@ fn Plan.describe(self, you: Direction) -> Text {
   "{@word} in {line_title(you, @number)}: {typed.join(", ")} ({rises})"
 }
 
-// Shows the best plans that share neither a line nor a word.
 pub fn for_sheet(view: View, list: WordList) -> Text {
-  var found = List<Plan>(), shown = List<Plan>()
-  for number in 0..line_size { found.append(plans_in(number, view, list)) }
-  for plan in ranked(found) {
-    if not shown.any(better => better.number == plan.number or better.word == plan.word) {
-      shown.push(plan)
-    }
-  }
-
+  shown = best_on_sheet(view, list)
   if shown.is_empty() { return "Your rack has no plan." }
   shown.map(plan => plan.describe(view.direction)).join("\n")
 }
 
-// Shows one line's best words, each in its best place.
 pub fn for_line(direction: Direction, number: Position, view: View, list: WordList) -> Text {
   you = view.direction
   if direction != you { return "You score {you.name}, so name a {you.line_noun}." }
 
-  var shown = List<Plan>()
-  for plan in ranked(plans_in(number, view, list)) {
-    if shown.size == max_shown_for_line { break }
-    if not shown.any(better => better.word == plan.word) { shown.push(plan) }
-  }
-
+  shown = best_in_line(number, view, list)
   if shown.is_empty() {
     return "Your rack has no plan for {line_title(you, number)}."
   }

@@ -105,6 +105,12 @@ pub fn Sheet.empty_squares(self) -> List<Square> {
   squares
 }
 
+pub fn Sheet.empty_count(self) -> Int {
+  claim result == @squares_with(blank)
+
+  @rows.sum(row => row.count(byte => byte == blank))
+}
+
 pub fn Sheet.is_full(self) -> Bool { @empty_squares().is_empty() }
 
 // Every letter of the earlier sheet is still in its place.

@@ -19,7 +19,7 @@ test "a sheet is full once all 36 squares are written in" {
   var drawn = Sheet.new()
   for left in reverse 1..=36 {
     expect not drawn.is_full()
-    expect drawn.empty_squares().size == left
+    expect drawn.empty_squares().size == left and drawn.empty_count() == left
     drawn.write(drawn.empty_squares()[left / 2], 'A')
   }
 
