@@ -150,3 +150,22 @@ pub proof fn hidden_tiles_stay_hidden(game: Game, other_rack: Rack, bag: List<Le
   claim game.view(:across) == Game { ..game, down_rack: other_rack, bag }.view(:across)
   claim game.view(:down) == Game { ..game, across_rack: other_rack, bag }.view(:down)
 }
+
+// A claim can't edit a game, so this works on a copy.
+fn Game.after_round(self, move: Move, answer: Move) -> Game {
+  var game = self
+  game.play(move)
+  game.play(answer)
+  game
+}
+
+// The first of a plan's moves is legal. Unless the other writer takes one of their squares, the
+// rest are still a plan a round later, and so each is legal in its turn.
+pub proof fn moves_stay_legal(game: Game, moves: List<Move>, answer: Move) {
+  require not moves.is_empty() and game.view(game.turn).allows_all(moves)
+  require every move in moves { move.square != answer.square }
+  claim game.view(game.turn).allows(moves[0])
+  claim if game.after_round(moves[0], answer) returns later {
+    later.turn == game.turn and later.view(game.turn).allows_all(moves[1..])
+  }
+}
