@@ -38,7 +38,12 @@ awk 'BEGIN {
 expect_finished_game --level sharp --words words
 grep -q '(900,000 skipped)' out
 
-# Advice is given with that list too.
+# Every run of 2 to 6 letters from A to G is a word, so any order of a rack's tiles is a plan.
+awk 'function spell(word,  letter) {
+  if (length(word) > 1) print word
+  if (length(word) < 6) for (letter = 97; letter < 104; letter++) spell(word sprintf("%c", letter))
+}
+BEGIN { spell("") }' > words
 printf 'plan\nplan a\nthreats\n' | "$PROGRAM" --words words --side down --seed 1 > out
-grep -Eq '^([A-Z]+ in column a: |Your rack has no plan for column a)' out
-grep -q '^No threats' out
+test "$(grep -c '^[A-G]* in column' out)" = 11
+grep -q '^..: computer +1 with A B C D E F G; block with' out
