@@ -33,16 +33,32 @@ The computer wins, 41 to 5.
 |-|-|
 | `--side across` or `down` | The direction that you score in. Across, the default, writes first. |
 | `--level gentle`, `steady` or `sharp` | Gentle only builds its own words. Steady, the default, also spoils yours. Sharp plays only to win, and thinks about your reply. |
-| `--words FILE` | Plays with your own list, in place of the built-in 13,000 English words. Separate the words with spaces or new lines. |
+| `--words FILE` | Plays with your own list, in place of the built-in 13,000 English words. Separate the words with spaces or new lines. A list has no comments, so `# my list` adds MY and LIST. |
 | `--seed N` | Repeats a deal. Every game prints its seed. |
 
 | Type | To |
 |-|-|
 | `c4 e` | write E in column c, row 4 |
 | `promise` | see which squares still hold promise for each side |
-| `fits 4` or `fits c` | list words that would improve that row or column |
+| `fits 4` or `fits c` | list words that would improve that row or column, whatever your rack holds |
+| `plan` | get a word from your rack for each of your lines, and where to write it |
+| `plan 4` or `plan c` | get up to five such words for one of your lines |
+| `threats` | see up to five squares where one letter would score for the computer, and how to block them |
 | `check ink` | ask whether a word is in the list |
 | `sheet`, `help`, `quit` | see the sheet again, read the rules, or leave |
+
+A plan is a word that would score, and that you have the tiles and the turns to finish:
+
+    BAIT in row 1: e1 i, f1 t (you +6, computer +0)
+
+The numbers are what those letters alone would add to each total. Plans rank by your rise less the
+computer's, per move, and no word is shown twice. `fits` and `plan` try one word at a time, so they
+miss a gain that only two new words together would make.
+
+A threat gives the most that the computer could gain in a square, with a tile that's neither on the
+sheet nor in your rack. Then come the letters of yours that would give it least there:
+
+    d3: computer +2 with H K P; block with E I R (computer +0)
 
 ## What's proved, and what's tested
 
@@ -62,10 +78,15 @@ Proved, with where each proof stops:
 - **The computer never sees your rack.** The move that it really plays depends only on its level,
   the list, the sheet, its direction and its own rack. It would be the same whatever the bag and the
   rest of your rack held. The sentence that announces the move is only tested.
-- **The racks stay hidden.** `promise`, `fits`, `check` and every other line but a move get the same
-  reply whatever both racks and the bag hold. The prompt and a refusal are the same whatever the
+- **The racks stay hidden.** Every line but a move, `plan` or `threats` gets the same reply whatever
+  both racks and the bag hold. `plan`, `threats`, the prompt and a refusal are the same whatever the
   computer's rack and the bag hold. That the opening and the answer to a move say nothing more about
   its rack than the letter that it plays is only tested.
+- **Asking for advice** changes nothing in the game or in what the computer knows.
+- **A plan is true.** Unless the computer takes one of its squares first, each of its moves is legal
+  in its turn. Those letters alone raise your total, and the plan's two numbers are exactly what
+  they add to each side's. That the moves spell the word named, that the word is in a best set, which
+  plans are shown and in what order, and how they're printed are only tested.
 - **The tiles.** Any list gives 100 to 125, none is made or lost in the deal or in play, and the bag
   never runs out. Each letter's share, and the shuffle, are only tested.
 - **The options.** The game is set up with the side, level and seed that you asked for, and the title
@@ -78,7 +99,9 @@ Proved, with where each proof stops:
   checks never fail is only tested. Running out of memory isn't ruled out.
 
 Also only tested: that the prompt lists your rack, that `fits` looks at the line that you name, what
-`promise`, `fits` and `check` answer, how the sheet is drawn, that each reply is printed, the exit
-codes, and how well the computer plays. One test plays whole games through the command line, and
-checks each sheet, total and verdict against a referee who only reads the screen. Another checks
+`promise`, `fits`, `check` and `threats` answer, how the sheet is drawn, that each reply is printed,
+the exit codes, and how well the computer plays. One test plays whole games through the command line,
+and checks each sheet, total and verdict against a referee who only reads the screen. Another checks
 `fits` and the dashes of `promise` at every turn, by laying out words with the tiles that are left.
+A third compares `plan` and `threats` with a slow model at every turn, and a fourth types each plan's
+moves as they were printed.

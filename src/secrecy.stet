@@ -52,8 +52,7 @@ pub proof fn advice_uses_only_your_view(duel: Duel, other_game: Game, line: [u8]
   }
 }
 
-// Any line but a move or a request for advice gets the same reply whatever both racks and the bag
-// hold.
+// Any other line but a move gets the same reply whatever both racks and the bag hold.
 pub proof fn questions_ignore_both_racks(duel: Duel, other_game: Game, line: [u8]) {
   require duel.game.turn == duel.you and other_game.turn == duel.you
   require other_game.sheet == duel.game.sheet
