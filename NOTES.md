@@ -15,6 +15,9 @@ None.
    those letters alone raise both totals by exactly what was shown.
 9. Advice uses only what I can see: it's the same whatever the computer's rack and the bag hold.
 10. Asking costs nothing and tells the computer nothing. The game goes exactly as if I hadn't asked.
+11. `try` accepts exactly the moves that the game would, and its two numbers are exactly what that
+    letter adds to each total.
+12. Trying a move isn't making it. The game goes on exactly as if I hadn't tried.
 
 ## Other rules that a player would notice
 - A rack is refilled after every move. Nobody can pass or exchange tiles.
@@ -33,7 +36,8 @@ None.
 - An empty line shows the sheet.
 - The computer uses no chance: the same seed, list, options and moves give the same game.
 - The seed is printed at the start, though a second game with it can show the computer's first rack.
-- No question costs a turn. `plan` and `threats` look at my rack, and the others at neither rack.
+- No question costs a turn. `plan`, `threats` and `try` look at my rack, and the others at neither
+  rack.
 - `promise`, `fits` and the computer count on a word only if the tiles that aren't on the sheet yet
   could finish it. The odds of doing so are still estimated from the whole set.
 - `check` says so if a listed word needs more tiles of a letter than the whole set has.
@@ -52,3 +56,10 @@ None.
   that would give the computer least there, even if that's as much as the threat or more.
 - `threats` shows up to five: greatest rise first, then the earlier row, then the earlier column.
   There are none once the computer has no turn left.
+- `try` takes a move in any of its forms, and refuses it in the game's own words. With anything
+  else after it, even another command, or with nothing, it gets the reply to an unknown line.
+- After its two numbers, `try` shows the whole sheet's threats as `threats` does, but with the letter
+  written and the computer next. So a last empty square can be a threat, and still names its blocks.
+  A move that fills the sheet has no threats and no verdict.
+- The blocks that `try` names come from the six tiles that I'd keep, and never from the one that
+  I'd draw (rule 9). The tried letter is among them only if I hold another.
