@@ -5,7 +5,7 @@ part secrecy
 import ./command { Command }
 import ./computer { Computer, Level }
 import ./display
-import ./game { Game, Move, View }
+import ./game { Game, Move, Refusal, View }
 import ./lookup
 import ./plans
 import ./scoring { score }
@@ -165,15 +165,16 @@ fn Duel.write(edit self, move: Move) -> Text {
 
   claim if @game.sheet != old @game.sheet and @game.sheet.is_full() { @names_winner(result) }
 
-  @game.play(move) catch refusal {
-    return match refusal {
-      :square_taken => "{display.square_name(move.square)} is taken, and a letter never changes."
-      :not_in_rack => "You have no {Char(move.letter)}."
-    }
-  }
-
+  @game.play(move) catch refusal { return explain(refusal, move) }
   @latest = move.square
   paragraphs([@let_computer_write(), @position()])
+}
+
+fn explain(refusal: Refusal, move: Move) -> Text {
+  match refusal {
+    :square_taken => "{display.square_name(move.square)} is taken, and a letter never changes."
+    :not_in_rack => "You have no {Char(move.letter)}."
+  }
 }
 
 // This is the only place where the computer is told anything about the game.

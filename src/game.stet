@@ -35,6 +35,12 @@ pub spec fn View.allows(self, move: Move) -> Bool {
   @sheet.at(move.square) == blank and @rack.has(move.letter)
 }
 
+// Returns where the move's tile is in the rack, or fails with the reason that the move is refused.
+pub fn View.slot_for(self, move: Move) -> Int {
+  if @sheet.at(move.square) != blank { fail Refusal.square_taken }
+  @rack.find(move.letter) else fail Refusal.not_in_rack
+}
+
 // The writer, whose turn it is, has an empty square, a tile and a turn for each of the moves.
 pub spec fn View.allows_all(self, moves: [Move]) -> Bool {
   (every move in moves { @sheet.at(move.square) == blank })
@@ -136,9 +142,8 @@ pub fn Game.play(edit self, move: Move) {
   claim every letter: Letter { @tiles_with(letter) == (old self).tiles_with(letter) }
   claim never panics
 
-  if @sheet.at(move.square) != blank { fail Refusal.square_taken }
+  slot = @view(@turn).slot_for(move)
   edit rack = if @turn == :across { @across_rack } else { @down_rack }
-  slot = rack.find(move.letter) else fail Refusal.not_in_rack
   rack[slot] = draw(edit @bag)
   @sheet.write(move.square, move.letter)
   @turn = @turn.other()

@@ -1,4 +1,4 @@
-import ./helpers { list_of }
+import ./helpers { list_of, rack_of, sheet_of }
 
 fn sample_tiles() -> TileSet {
   TileSet.for_list(list_of("quick brown foxes jump over lazy dogs"))
@@ -37,6 +37,14 @@ test "a refused move changes nothing" {
   expect game.play(Move { square: corner, letter: 'A' }) fails :square_taken
   expect game.play(Move { square: Square { row: 5, column: 5 }, letter: 'B' }) fails :not_in_rack
   expect game == before
+}
+
+test "a view finds a move's tile, and refuses a taken square before a missing letter" {
+  view = View { sheet: sheet_of("C"), direction: :down, rack: rack_of("QRSTUVW") }
+  (taken, empty) = (Square { row: 0, column: 0 }, Square { row: 0, column: 1 })
+  expect view.slot_for(Move { square: empty, letter: 'T' }) == 3
+  expect view.slot_for(Move { square: empty, letter: 'Z' }) fails :not_in_rack
+  expect view.slot_for(Move { square: taken, letter: each('T', 'Z') }) fails :square_taken
 }
 
 test "a letter from the other writer's rack is refused" {
