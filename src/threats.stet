@@ -1,13 +1,17 @@
 // Warns the player of the squares where the computer could score next. It's given a View, and never
 // a Game, so it can't see the computer's rack or the bag.
 import ./display { square_name }
-import ./game { View }
+import ./game { Move, View }
 import ./scoring { rise }
-import ./sheet { Letter, Square, blank, spelled }
+import ./sheet { Direction, Letter, Sheet, Square, blank, spelled }
 import ./tiles { TileSet }
 import ./word_list { WordList }
 
 const max_shown = 5
+
+// The sheet that the computer would write on, the letters that it may have, and the player's tiles.
+data Outlook { sheet: Sheet, computer: Direction, unseen: List<Letter>, held: List<Letter> }
+  where not held.is_empty()
 
 // Letters that would each raise the computer's total by the same amount in one square.
 data Outcome { rise: Int, letters: List<Letter> }
@@ -16,24 +20,33 @@ data Outcome { rise: Int, letters: List<Letter> }
 // player's would.
 data Threat { square: Square, worst: Outcome, block: Outcome }
 
-fn computer_rise(square: Square, letter: Letter, view: View, list: WordList) -> Int {
-  require view.sheet.at(square) == blank
+fn Outlook.new(view: View, set: TileSet) -> Outlook {
+  var unseen = List<Letter>()
+  for letter in u8('A')..='Z' {
+    if view.unseen(set, letter) > 0 { unseen.push(letter) }
+  }
 
-  var after = view.sheet
-  after.write(square, letter)
-  rise(view.sheet, after, view.direction.other(), list)
+  Outlook { sheet: view.sheet, computer: view.direction.other(), unseen, held: view.rack[..] }
 }
 
-fn threat_at(square: Square, view: View, list: WordList, set: TileSet) -> Threat? {
-  require view.sheet.at(square) == blank
+fn computer_rise(square: Square, letter: Letter, outlook: Outlook, list: WordList) -> Int {
+  require outlook.sheet.at(square) == blank
+
+  var after = outlook.sheet
+  after.write(square, letter)
+  rise(outlook.sheet, after, outlook.computer, list)
+}
+
+fn threat_at(square: Square, outlook: Outlook, list: WordList) -> Threat? {
+  require outlook.sheet.at(square) == blank
 
   var unseen = List<(Letter, Int)>(), held = List<(Letter, Int)>()
   for letter in u8('A')..='Z' {
-    invariant if view.rack[0] < letter { not held.is_empty() }
+    invariant if outlook.held[0] < letter { not held.is_empty() }
 
-    points = computer_rise(square, letter, view, list)
-    if view.unseen(set, letter) > 0 { unseen.push((letter, points)) }
-    if view.rack.has(letter) { held.push((letter, points)) }
+    points = computer_rise(square, letter, outlook, list)
+    if outlook.unseen.has(letter) { unseen.push((letter, points)) }
+    if outlook.held.has(letter) { held.push((letter, points)) }
   }
 
   most = try unseen.map(((_, points)) => points).max()
@@ -48,11 +61,9 @@ fn outcome_of(rises: [(Letter, Int)], wanted: Int) -> Outcome {
 }
 
 // Returns the greatest first, and equal ones in reading order.
-fn ranked(view: View, list: WordList, set: TileSet) -> List<Threat> {
-  squares = view.sheet.empty_squares()
-  if squares.size == 1 { return [] }  // It's the player's turn, so the last square is theirs.
-  squares
-    .filter_map(square => threat_at(square, view, list, set))
+fn ranked(outlook: Outlook, list: WordList) -> List<Threat> {
+  outlook.sheet.empty_squares()
+    .filter_map(square => threat_at(square, outlook, list))
     .sorted_by(threat => -threat.worst.rise)
 }
 
@@ -62,8 +73,24 @@ fn Threat.describe(self) -> Text {
   "{square_name(@square)}: {worst}; {block}"
 }
 
-pub fn for_sheet(view: View, list: WordList, set: TileSet) -> Text {
-  found = ranked(view, list, set)
+fn report(found: [Threat]) -> Text {
   if found.is_empty() { return "No threats." }
   found.first_items(max_shown).map(threat => threat.describe()).join("\n")
+}
+
+pub fn for_sheet(view: View, list: WordList, set: TileSet) -> Text {
+  // It's the player's turn, so the last square is theirs.
+  if view.sheet.empty_count() == 1 { return report([]) }
+  report(ranked(Outlook.new(view, set), list))
+}
+
+// Shows the threats that the player would face after a move, before the computer answers.
+pub fn after_move(move: Move, view: View, list: WordList, set: TileSet) -> Text {
+  slot = view.slot_for(move)
+
+  // The tile goes from the rack to the sheet. The one that would replace it is still unseen.
+  var outlook = Outlook.new(view, set)
+  _ = outlook.held.remove(slot)
+  outlook.sheet.write(move.square, move.letter)
+  report(ranked(outlook, list))
 }

@@ -19,11 +19,44 @@ test "a block gives the least that it can, which may still be points" {
   expect shown("C.T", "OOOOOOO", "cot it") == "b1: computer +3 with O; block with O (computer +3)"
 }
 
+// The fillers leave Z with one tile.
+fn words_with_one_z() -> Text {
+  "zoo to " + "abcdefghijklmnop".chars.map(letter => "ss{letter}sss").join(" ")
+}
+
 test "a letter counts only while one of its tiles is unseen" {
-  // The fillers leave Z with one tile.
-  words = "zoo to " + "abcdefghijklmnop".chars.map(letter => "ss{letter}sss").join(" ")
+  words = words_with_one_z()
   expect shown(".OO", "SSSSSSS", words) == "a1: computer +3 with Z; block with S (computer +0)"
 
   (rows, rack) = each((".OO Z", "SSSSSSS"), (".OO", "SSSSSSZ"))
   expect shown(rows, rack, words) == "a1: computer +1 with T; block with S (computer +0)"
+}
+
+// The player scores down, and writes the letter at a1.
+fn shown_after(letter: Letter, rows: Str, rack: Str, words: Str) -> Text {
+  list = list_of(words)
+  view = View { sheet: sheet_of(rows), direction: :down, rack: rack_of(rack) }
+  move = Move { square: Square { row: 0, column: 0 }, letter }
+  after_move(move, view, list, TileSet.for_list(list))
+}
+
+test "after a move, the last square is the computer's" {
+  rows = " TTTTTT".repeat(5)
+  expect shown_after('C', "..TTTT{rows}", "ACOOOOT", "cat cot at")
+    == "b1: computer +3 with A O; block with T (computer +0)"
+  expect shown_after('C', ".TTTTT{rows}", "ACOOOOT", "cat cot at") == "No threats."
+}
+
+test "a move's letter can block only if the rack has another" {
+  expect shown_after('C', "..T", "OOOCOOO", "cot")
+    == "b1: computer +3 with O; block with O (computer +3)"
+  expect shown_after('C', "..T", "OOOCOOC", "cot")
+    == "b1: computer +3 with O; block with C (computer +0)"
+}
+
+test "a move's tile isn't unseen once it has left the rack" {
+  expect shown_after('S', "...... .OO", "SSSSSSS", words_with_one_z())
+    == "a2: computer +3 with Z; block with S (computer +0)"
+  expect shown_after('Z', "...... .OO", "SSSSSSZ", words_with_one_z())
+    == "a2: computer +1 with T; block with S (computer +0)"
 }
