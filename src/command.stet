@@ -11,6 +11,7 @@ pub type Command =
   | plan
   | plan_line(Direction, Position)
   | threats
+  | try_move(Move)
   | help
   | quit
 
@@ -36,6 +37,7 @@ pub fn Command.parse(line: [u8]) -> Command {
       :plan_line(direction, number)
     }
     ["THREATS"] => :threats
+    ["TRY", ..] => :try_move(parse_move(words[1..]))
     ["HELP"] | ["?"] => :help
     ["QUIT"] => :quit
     else => :write(parse_move(words))

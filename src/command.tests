@@ -34,6 +34,22 @@ fn typed_as(move: Move, shape: Str) -> Text {
   shape.replace("C", name[..1]).replace("R", name[1..]).replace("L", letter)
 }
 
+test "in any order and spacing, try takes just what would be a move" (move: Move) {
+  order = each("CRL", "CLR", "RCL", "RLC", "LCR", "LRC")
+  line = typed_as(move, "{order[..1]}{each("", " ")}{order[1..2]}{each("", " ")}{order[2..]}")
+  command = Command.parse(line) catch mistake {
+    expect Command.parse("try {line}") fails same and same == mistake
+    return
+  }
+
+  expect command is :write(played) and Command.parse("try {line}") == :try_move(played)
+}
+
+test "try takes no other command" {
+  rest = each("", "sheet", "plan", "plan 7", "fits g", "check ink", "?", "quit", "try c4 e")
+  expect Command.parse("try {rest}") fails :unknown
+}
+
 test "the other commands" {
   expect Command.parse(each("", "  ", "sheet")) == :sheet
   expect Command.parse(each("help", "?")) == :help

@@ -12,6 +12,7 @@ import ./scoring { score }
 import ./sheet { Direction, Sheet, Square, spelled }
 import ./threats
 import ./tiles { TileSet }
+import ./trial
 import ./word_list { WordList }
 
 const help = """
@@ -27,6 +28,7 @@ const help = """
     plan        suggest a word from your rack for each of your lines, and where to write it
     plan 4      suggest up to five for row 4, or with a letter, a column
     threats     show where one letter would score for the computer, and how to block it
+    try c3 a    show what a move would score and the threats after it, without making it
     check ink   ask whether a word is in the list
     help        show this page
     quit        leave the sheet unfinished
@@ -141,6 +143,7 @@ pub fn Duel.respond(edit self, line: [u8]) -> Text {
     :plan => plans.for_sheet(@game.view(@you), @list)
     :plan_line(direction, number) => plans.for_line(direction, number, @game.view(@you), @list)
     :threats => threats.for_sheet(@game.view(@you), @list, @computer.index.tiles)
+    :try_move(move) => @try_move(move)
     :help => help
     :quit => @quit()
   }
@@ -168,6 +171,12 @@ fn Duel.write(edit self, move: Move) -> Text {
   @game.play(move) catch refusal { return explain(refusal, move) }
   @latest = move.square
   paragraphs([@let_computer_write(), @position()])
+}
+
+fn Duel.try_move(self, move: Move) -> Text {
+  trial.for_move(move, @game.view(@you), @list, @computer.index.tiles) catch refusal {
+    explain(refusal, move)
+  }
 }
 
 fn explain(refusal: Refusal, move: Move) -> Text {

@@ -181,6 +181,56 @@ test "plan refuses a bad line name as fits does" {
   expect duel.respond("plan {name}") == duel.respond("fits {name}")
 }
 
+test "trying a move on an empty sheet" {
+  var duel = built_in_duel(:across, :steady, 42, [])
+  expect duel.respond("try a6 x") == """
+    X at a6: you +0, computer +0
+    a5: computer +1 with A E O; block with B I Q R U (computer +0)
+    """
+
+  for line in ["try a1 x", "try x a1", "TRY A1X"] {
+    expect duel.respond(line) == "X at a1: you +0, computer +0\nNo threats."
+  }
+
+  expect duel.respond("sheet") == display.readings(Sheet.new(), none, :across, duel.list)
+  expect duel.prompt() == "Your rack is B I Q R R U X. Your move?"
+}
+
+// The top rows are LSHT.. and .CE..., and the rack is A A E K O Q R.
+fn duel_with_he() -> Duel {
+  built_in_duel(:across, :steady, 166, ["a1 l", "c1 h", "b2 c"])
+}
+
+test "trying a move shows old threats and new" {
+  var duel = duel_with_he()
+  expect duel.respond("try c3 a") == """
+    A at c3: you +0, computer +0
+    c4: computer +5 with D L P R T; block with A E K O Q (computer +0)
+    a2: computer +1 with O; block with A E K Q R (computer +0)
+    d2: computer +1 with O; block with A E K Q R (computer +0)
+    """
+  expect duel.respond("try a2 a") == """
+    A at a2: you +3, computer +0
+    a3: computer +3 with B D G M P W X Y; block with A E K O Q R (computer +0)
+    c3: computer +2 with H M N P R W X Y; block with A E K O Q (computer +0)
+    d2: computer +1 with O; block with A E K Q R (computer +0)
+    """
+}
+
+test "trying a bad move gets just the refusal" {
+  var duel = duel_with_he()
+  expect duel.respond("try a1 e") == "a1 is taken, and a letter never changes."
+  expect duel.respond("try a1 z") == "a1 is taken, and a letter never changes."
+  expect duel.respond("try c3 z") == "You have no Z."
+  expect duel.respond("try g1 e")
+    == "That's off the sheet. Columns are a to f, and rows are 1 to 6."
+  for line in ["try", "try e 4c", "try plan", "try quit"] {
+    expect duel.respond(line) == "Type a square and a letter, such as c4 e, or type help."
+  }
+
+  expect not duel.is_over()
+}
+
 test "a game ends after 18 moves each, with a verdict" {
   var duel = small_duel(each(Direction.all), each(Level.all), 3)
   for turn in 1..=18 {

@@ -40,7 +40,8 @@ pub proof fn answer_ignores_your_rack(duel: Duel, other_game: Game, line: [u8]) 
 }
 
 spec fn asks_for_advice(line: [u8]) -> Bool {
-  Command.parse(line) returns command and command is :plan | :plan_line(_, _) | :threats
+  Command.parse(line) returns command
+    and command is :plan | :plan_line(_, _) | :threats | :try_move(_)
 }
 
 // Advice is the same whatever the computer's rack and the bag hold.
