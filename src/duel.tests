@@ -21,6 +21,10 @@ fn Duel.type_move(edit self, move: Move) -> Text {
   @respond("{display.square_name(move.square)} {Char(move.letter)}")
 }
 
+fn Duel.type_try(edit self, move: Move) -> Text {
+  @respond("try {display.square_name(move.square)} {Char(move.letter)}")
+}
+
 fn Duel.type_a_move(edit self, choice: Size) -> Text { @type_move(@legal_move(choice)) }
 
 test "Across writes first, whoever that is" {
@@ -410,15 +414,18 @@ test "check gives a word's worth just if the tiles can spell it" {
   }
 }
 
-fn Duel.check_advice(edit self, words: [Text]) {
-  model = SlowAdviser {
+fn Duel.slow_adviser(self, words: [Text]) -> SlowAdviser {
+  SlowAdviser {
     squares: [0, 1, 2, 3, 4, 5].flat_map(row => concat([@game.sheet.line(:across, row)])),
     is_across: @you == :across,
     rack: concat([@game.view(@you).rack]),
     tiles: concat([TileSet.for_list(@list).letters()]),
     words,
   }
+}
 
+fn Duel.check_advice(edit self, words: [Text]) {
+  model = @slow_adviser(words)
   by_line = [0, 1, 2, 3, 4, 5].map(number => @respond("plan {display.line_name(@you, number)}"))
   expect [@respond("plan")] + by_line == model.plans()
   expect @respond("threats") == model.threats()
@@ -435,6 +442,37 @@ test "at every turn, plan and threats agree with a slow model" (seed: Int) {
   for turn in 0..18 {
     duel.check_advice(words)
     _ = duel.type_a_move(turn * 5)
+  }
+}
+
+test "at every turn, try agrees with a slow model" (seed: Int, any_move: Move) {
+  set_time_limit(120s)
+  words = each(sparse_words(seed), dense_words.words().map(word => "{word}"))
+  var duel = Duel.new(list_of(words.join(" ")), each(Direction.all), :gentle, seed)
+  _ = duel.begin()
+  for turn in 0..18 {
+    for move in [duel.legal_move(seed.floor_mod(1000) + turn), any_move] {
+      square = 6 * move.square.row + move.square.column
+      expect duel.type_try(move) == duel.slow_adviser(words).trial(square, move.letter)
+    }
+
+    _ = duel.type_a_move(turn * 5)
+  }
+}
+
+test "try accepts just the moves that the game does, and refuses the rest in its words" {
+  duel = duel_in_progress(each(Direction.all))
+  for square in Sheet.new().empty_squares() {
+    for letter in "AELNORTZ".bytes {
+      move = Move { square, letter }
+      var played = copy duel
+      (tried, made) = (played.type_try(move), played.type_move(move))
+      if played.game == duel.game {
+        expect tried == made
+      } else {
+        expect tried.starts_with("{Char(letter)} at {display.square_name(square)}: you +")
+      }
+    }
   }
 }
 
@@ -480,6 +518,7 @@ test "a game goes the same way whether or not the player asks for advice" {
   var silent = small_duel(you, level, 3), curious = small_duel(you, level, 3)
   for turn in 0..18 {
     for question in ["plan", "plan 1", "plan a", "threats"] { _ = curious.respond(question) }
+    for choice in 0..3 { _ = curious.type_try(curious.legal_move(turn * 5 + choice)) }
     expect curious.respond("sheet") == silent.respond("sheet")
     expect curious.type_a_move(turn * 5) == silent.type_a_move(turn * 5)
     expect curious.game == silent.game

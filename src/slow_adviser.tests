@@ -1,4 +1,5 @@
-// A slow model of `plan` and `threats`, for the duel's tests. It shares no code with the game.
+// A slow model of `plan`, `threats` and `try`, for the duel's tests. It shares no code with the
+// game.
 import ./helpers { slow_points }
 
 // The squares are in reading order, and `tiles` is the whole set.
@@ -104,12 +105,13 @@ fn SlowAdviser.letters_worth(self, points: Int, square: Int, letters: [u8]) -> T
   Set.of(chosen).keys().sorted().map(letter => "{Char(letter)}").join(" ")
 }
 
-pub fn SlowAdviser.threats(self) -> Text {
+pub fn SlowAdviser.threats(self, is_computer_next: Bool = false) -> Text {
+  has_turn = is_computer_next or copies(@squares, '.') >= 2
   counting =
     Set.of(@tiles).keys().filter(tile => copies(@tiles, tile) > copies(@squares + @rack, tile))
   var found = List<(Int, Int, Text)>()
   for square, content in @squares {
-    if content != '.' or copies(@squares, '.') < 2 { continue }
+    if content != '.' or not has_turn { continue }
     most = counting.map(letter => @computer_rise(square, letter)).max() else panic("no tiles")
     if most == 0 { continue }
     least = @rack.map(letter => @computer_rise(square, letter)).min() else panic("no rack")
@@ -119,4 +121,19 @@ pub fn SlowAdviser.threats(self) -> Text {
   }
 
   reply(found.sorted().first_items(5).map(threat => threat.2), "No threats.")
+}
+
+pub fn SlowAdviser.trial(self, square: Int, letter: u8) -> Text {
+  if @squares[square] != '.' {
+    return "{name_of(square)} is taken, and a letter never changes."
+  }
+
+  slot = @rack.find(letter) else return "You have no {Char(letter)}."
+
+  var after = copy self
+  after.squares[square] = after.rack.remove(slot)
+  yours = after.total(@is_across) - @total(@is_across)
+  theirs = after.total(not @is_across) - @total(not @is_across)
+  "{Char(letter)} at {name_of(square)}: you +{yours}, computer +{theirs}\n"
+    + after.threats(is_computer_next: true)
 }

@@ -47,3 +47,10 @@ BEGIN { spell("") }' > words
 printf 'plan\nplan a\nthreats\n' | "$PROGRAM" --words words --side down --seed 1 > out
 test "$(grep -c '^[A-G]* in column' out)" = 11
 grep -q '^..: computer +1 with A B C D E F G; block with' out
+
+# Types `try` before every move, with that list. The computer opens at c1, and the rack has four
+# different letters. Each square beside a letter in its row is a threat: 122 over the 35 squares tried.
+sed 's/^/try /' moves | "$PROGRAM" --words words --side down --seed 1 > out
+test "$(grep -c '^[A-G] at ..: you +' out)" = $((4 * 35))
+test "$(grep -c '^..: computer +' out)" = $((4 * 122))
+test "$(grep -c '^The computer writes' out)" = 1
