@@ -115,6 +115,11 @@ pub fn Duel.respond(edit self, line: [u8]) -> Text {
   // Asking for advice changes nothing at all, so the game goes on as if the player hadn't asked.
   claim if asks_for_advice(line) { identical(self, old self) }
 
+  // Trying a move that the game would accept shows exactly what its letter adds to each total.
+  claim if Command.parse(line) returns :try_move(move) and @accepts(move) {
+    trial.gives_rises(result, move, @game.view(@you), @list)
+  }
+
   // The move that finishes the sheet is answered with the right winner and both totals.
   claim if @game.sheet != old @game.sheet and @game.sheet.is_full() { @names_winner(result) }
 
@@ -146,6 +151,16 @@ pub fn Duel.respond(edit self, line: [u8]) -> Text {
     :try_move(move) => @try_move(move)
     :help => help
     :quit => @quit()
+  }
+}
+
+// Trying a move that the game would refuse gets the same reply as making it.
+pub proof fn try_refuses_as_the_game_does(duel: Duel, tried: [u8], made: [u8]) {
+  require duel.game.turn == duel.you
+  claim if Command.parse(tried) returns :try_move(move) and not duel.accepts(move) {
+    if Command.parse(made) returns :write(same) and same == move {
+      duel.reply_to(tried) == duel.reply_to(made)
+    }
   }
 }
 

@@ -37,6 +37,9 @@ pub spec fn View.allows(self, move: Move) -> Bool {
 
 // Returns where the move's tile is in the rack, or fails with the reason that the move is refused.
 pub fn View.slot_for(self, move: Move) -> Int {
+  claim succeeds == @allows(move)
+  claim if succeeds { @rack.get(result) == move.letter }
+
   if @sheet.at(move.square) != blank { fail Refusal.square_taken }
   @rack.find(move.letter) else fail Refusal.not_in_rack
 }
