@@ -44,6 +44,7 @@ The computer wins, 41 to 5.
 | `plan` | get a word from your rack for each of your lines, and where to write it |
 | `plan 4` or `plan c` | get up to five such words for one of your lines |
 | `threats` | see up to five squares where one letter would score for the computer, and how to block them |
+| `try c3 a` | see what that move would score and the threats that it would leave, without making it |
 | `check ink` | ask whether a word is in the list |
 | `sheet`, `help`, `quit` | see the sheet again, read the rules, or leave |
 
@@ -59,6 +60,13 @@ A threat gives the most that the computer could gain in a square, with a tile th
 sheet nor in your rack. Then come the letters of yours that would give it least there:
 
     d3: computer +2 with H K P; block with E I R (computer +0)
+
+`try` takes a move in any of its usual forms. It shows what that letter alone would add to each
+total, and then up to five threats, old and new, that you'd face before the computer answers. The
+blocks come from the six tiles that you'd keep. A move that would be refused gets just the refusal.
+
+    A at c3: you +0, computer +0
+    c4: computer +5 with D L P R T; block with A E K O Q (computer +0)
 
 ## What's proved, and what's tested
 
@@ -78,15 +86,18 @@ Proved, with where each proof stops:
 - **The computer never sees your rack.** The move that it really plays depends only on its level,
   the list, the sheet, its direction and its own rack. It would be the same whatever the bag and the
   rest of your rack held. The sentence that announces the move is only tested.
-- **The racks stay hidden.** Every line but a move, `plan` or `threats` gets the same reply whatever
-  both racks and the bag hold. `plan`, `threats`, the prompt and a refusal are the same whatever the
-  computer's rack and the bag hold. That the opening and the answer to a move say nothing more about
-  its rack than the letter that it plays is only tested.
-- **Asking for advice** changes nothing in the game or in what the computer knows.
+- **The racks stay hidden.** Every line but a move or advice (`plan`, `threats` or `try`) gets the
+  same reply whatever both racks and the bag hold. Advice, the prompt and a refusal are the same
+  whatever the computer's rack and the bag hold. That the opening and the answer to a move say
+  nothing more about its rack than the letter that it plays is only tested.
+- **Asking for advice,** or trying a move, changes nothing in the game or in what the computer knows.
 - **A plan is true.** Unless the computer takes one of its squares first, each of its moves is legal
   in its turn. Those letters alone raise your total, and the plan's two numbers are exactly what
   they add to each side's. That the moves spell the word named, that the word is in a best set, which
   plans are shown and in what order, and how they're printed are only tested.
+- **`try` is true.** For a move that the game would accept, its reply begins with exactly what that
+  letter adds to each total. Any other move gets the same reply as if you'd made it. Working out
+  which move you typed, the square's name and the threats that follow are only tested.
 - **The tiles.** Any list gives 100 to 125, none is made or lost in the deal or in play, and the bag
   never runs out. Each letter's share, and the shuffle, are only tested.
 - **The options.** The game is set up with the side, level and seed that you asked for, and the title
@@ -103,5 +114,5 @@ Also only tested: that the prompt lists your rack, that `fits` looks at the line
 the exit codes, and how well the computer plays. One test plays whole games through the command line,
 and checks each sheet, total and verdict against a referee who only reads the screen. Another checks
 `fits` and the dashes of `promise` at every turn, by laying out words with the tiles that are left.
-A third compares `plan` and `threats` with a slow model at every turn, and a fourth types each plan's
-moves as they were printed.
+Two more compare `plan`, `threats` and `try` with a slow model at every turn, and another types each
+plan's moves as they were printed.
