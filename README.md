@@ -70,49 +70,51 @@ blocks come from the six tiles that you'd keep. A move that would be refused get
 
 ## What's proved, and what's tested
 
-Proved, with where each proof stops:
+The rules below are proved, and each says where its proof stops. They share one gap: reading your
+line, working out which move or command it is, and printing the reply are only tested.
+
 - **The list** holds exactly those entries of its text that are 2 to 6 letters from A to Z, in either
   case, and counts the rest as skipped. Reading the right file is only tested.
-- **A line** scores only listed words that don't overlap, and no other such set would score more. A
-  side's total is the sum of its own six lines: rows from the left, or columns from the top.
+- **A row or column** scores only listed words that don't overlap, and no other such set would score
+  more. A side's total is the sum of its own six lines: rows from the left, or columns from the top.
 - **The winner.** The reply that finishes the sheet ends with both totals, and gives the game to the
   higher one or calls a draw. The words and scores beside the sheet are only tested.
 - **A placed letter** never changes, whatever is typed.
 - **Your move** is accepted exactly when its square is empty and its letter is in your rack. That
   letter and the computer's answer are all that's written, and then it's your turn again or the
   sheet is full. Any other command or mistake leaves the sheet, the tiles and the turn as they were,
-  and none but `quit` ends a game early. Reading each line, passing it to the game and working out
-  which move or command it is are only tested.
-- **The computer never sees your rack.** The move that it really plays depends only on its level,
-  the list, the sheet, its direction and its own rack. It would be the same whatever the bag and the
-  rest of your rack held. The sentence that announces the move is only tested.
-- **The racks stay hidden.** Every line but a move or advice (`plan`, `threats` or `try`) gets the
-  same reply whatever both racks and the bag hold. Advice, the prompt and a refusal are the same
-  whatever the computer's rack and the bag hold. That the opening and the answer to a move say
-  nothing more about its rack than the letter that it plays is only tested.
+  and none but `quit` ends a game early.
+- **The computer never sees your rack.** Its move depends only on its level, the list, the sheet, its
+  direction and its own rack. The sentence that announces the move is only tested.
+- **Asking can't reveal the computer's rack** or the bag. The prompt, a refusal and the answer to any
+  question are the same whatever those hold. Of the questions, only `plan`, `threats` and `try` use
+  your rack. That the opening and the reply to a move show only the letter that the computer plays
+  is only tested. The seed is no secret, so a second game with it can show the computer's first rack.
 - **Asking for advice,** or trying a move, changes nothing in the game or in what the computer knows.
-- **A plan is true.** Unless the computer takes one of its squares first, each of its moves is legal
-  in its turn. Those letters alone raise your total, and the plan's two numbers are exactly what
-  they add to each side's. That the moves spell the word named, that the word is in a best set, which
-  plans are shown and in what order, and how they're printed are only tested.
+- **A plan is true** of the sheet, rack and list that it's made from. Unless the computer takes one
+  of its squares first, each of its moves is legal in its turn. Those letters alone raise your total,
+  and the plan's two numbers are exactly what they add to each side's. The rest is only tested: that
+  `plan` uses this game's sheet, rack and list, that the moves spell the word named, that this word
+  is one that scores, and which plans are shown and how.
 - **`try` is true.** For a move that the game would accept, its reply begins with exactly what that
-  letter adds to each total. Any other move gets the same reply as if you'd made it. Working out
-  which move you typed, the square's name and the threats that follow are only tested.
+  letter adds to each total. If the square is taken or you lack the letter, you get the same reply as
+  if you'd made the move. Refusing a square that's off the sheet, the square's name in the reply and
+  the threats that follow are only tested.
 - **The tiles.** Any list gives 100 to 125, none is made or lost in the deal or in play, and the bag
   never runs out. Each letter's share, and the shuffle, are only tested.
 - **The options.** The game is set up with the side, level and seed that you asked for, and the title
   is made from the same list, level and seed. That the level changes the play and the seed changes
   the deal is only tested, as are the defaults and the title's wording.
-- **A game can be finished.** The computer comes to a legal move whenever a square is empty. No line
-  that you type can hang the game or crash it, except in four functions that lay out text:
-  `marked_line`, `message`, `promise_mark` and `side_by_side`. Their indexes and numbers are checked
-  at run time, and so are those in reading the list, counting its tiles and indexing it. That those
-  checks never fail is only tested. Running out of memory isn't ruled out.
+- **A game can be finished.** The computer comes to a legal move whenever a square is empty. Nothing
+  that you type can hang or crash the game as it works out its answer. That it doesn't crash as it
+  starts up, shows the prompt, or lays out the sheet, its readings and the `promise` maps is only
+  tested. Running out of memory isn't ruled out.
 
 Also only tested: that the prompt lists your rack, that `fits` looks at the line that you name, what
-`promise`, `fits`, `check` and `threats` answer, how the sheet is drawn, that each reply is printed,
-the exit codes, and how well the computer plays. One test plays whole games through the command line,
-and checks each sheet, total and verdict against a referee who only reads the screen. Another checks
-`fits` and the dashes of `promise` at every turn, by laying out words with the tiles that are left.
-Two more compare `plan`, `threats` and `try` with a slow model at every turn, and another types each
-plan's moves as they were printed.
+`promise`, `fits`, `check` and `threats` answer, the reason that a refusal gives, how the sheet is
+drawn, the exit codes, and how well the computer plays.
+
+One test plays whole games through the command line, and checks each sheet, total and verdict against
+a referee who only reads the screen. Another checks `fits` and the dashes of `promise` at every turn,
+by laying out words with the tiles that are left. Two more compare `plan`, `threats` and `try` with a
+slow model at every turn, and another types each plan's moves as they were printed.
