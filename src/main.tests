@@ -107,6 +107,32 @@ test "by default you play across against steady, with a fresh seed that's printe
   })
 }
 
+test "the built-in list has 12,995 words, with these everyday ones" with scenarios {
+  with_tool(() => {
+    worths = [
+      ("acne", 6),
+      ("bowel", 10),
+      ("bowels", 15),
+      ("boxer", 10),
+      ("boxers", 15),
+      ("colds", 10),
+      ("highs", 10),
+      ("judo", 6),
+      ("lows", 6),
+      ("sores", 10),
+    ]
+    questions = worths.map(((word, _)) => "check {word}").join("\n")
+    output = run_command("--seed 1", input: questions).stdout
+    for (word, points) in worths {
+      expect output.contains(
+        "\n{word.upper_ascii()} is in the list, and is worth {points} points.\n"
+      )
+    }
+
+    expect output.contains("The list has 12,995 words,")
+  })
+}
+
 test "a supplied list replaces the built-in one" with scenarios {
   with_tool(() => {
     expect run_command("", input: "check ink").stdout.contains("INK is in the list")
