@@ -48,6 +48,8 @@ The computer wins, 41 to 5.
 | `check ink` | ask whether a word is in the list |
 | `sheet`, `help`, `quit` | see the sheet again, read the rules, or leave |
 
+The built-in list isn't a full dictionary. If you doubt a word, `check` settles it.
+
 A plan is a word that would score, and that you have the tiles and the turns to finish:
 
     BAIT in row 1: e1 i, f1 t (you +6, computer +0)

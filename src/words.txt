@@ -26,7 +26,7 @@ tow toy try tsk tub tug tun tut tux two ugh uke ups urn use vac van vat veg vet 
 wad wag wan war was wax way web wed wee wet who why wig win wit wiz woe wok won woo wow wry yak yam
 yap yay yea yen yep yes yet yew yin yip yon you yuk yum zag zap zed zen zig zip zit zoo
 
-abet able abut aced aces ache acid acre acts adds aeon afar aged ages agog ahem ahoy aide aids ails
+abet able abut aced aces ache acid acne acre acts adds aeon afar aged ages agog ahem ahoy aide aids ails
 aims airs airy ajar akin alas ales alga ally alms aloe alps also alto alum amen amid amok amps anew
 anon ante anti ants aped apes apex apps arch arcs area aria arid arks arms arts arty ashy asks asps
 atom atop auks aunt aura auto avid avow away awed awes awls awry axed axes axis axle axon ayes baas
@@ -72,7 +72,7 @@ honk hood hoof hook hoop hoot hope hops horn hose host hour howl hows hubs hued 
 hulk hull hump hums hung hunk hunt hurl hurt hush husk huts hymn hype iced ices icky icon idea idle
 idol iffy ills imps inch info inks inky inns into ions iota iris irks iron isle isms itch item jabs
 jack jade jail jamb jams jape jars jaws jays jazz jean jeep jeer jell jerk jest jets jibe jibs jigs
-jilt jinx jive jobs jock jogs join joke jolt jots jowl joys jump junk jury just jute juts kale keel
+jilt jinx jive jobs jock jogs join joke jolt jots jowl joys judo jump junk jury just jute juts kale keel
 keen keep kegs kelp kepi kept kerb keys kick kids kill kiln kilo kilt kind king kink kiss kite kith
 kits kiwi knee knew knit knob knot know kois kook labs lace lack lacy lads lady lags laid lain lair
 lake lama lamb lame lamp lams land lane lank laps lard lark lash lass last late lath laud lava lawn
@@ -80,7 +80,7 @@ laws lays laze lazy lead leaf leak lean leap leas leek leer lees left legs leis 
 lest lets levy lewd liar lice lick lido lids lied lien lies lieu life lift like lilt lily limb lime
 limp line link lint lion lips lisp list lite live load loaf loam loan lobe lobs loch loci lock lode
 loft logo logs logy loin loll lone long look loom loon loop loot lope lops lord lore lose loss lost
-loth lots loud lout love luck luge lugs lull lump lung lure lurk lush lust lute lynx lyre mace macs
+loth lots loud lout love lows luck luge lugs lull lump lung lure lurk lush lust lute lynx lyre mace macs
 made mage magi maid mail maim main make male mall malt mama mane mans many maps mare mark mars mart
 mash mask mass mast mate math mats maul maws mayo maze mead meal mean meat meds meek meet meld melt
 meme memo mend menu meow mere mesa mesh mess mete mewl mews mica mice mics mien mike mild mile milk
@@ -161,7 +161,7 @@ bleed bleep blend blent bless blimp blind blink blips bliss blitz bloat blobs bl
 bloke blond blood bloom blots blown blows bluer blues bluff blunt blurb blurs blurt blush board
 boars boast boats boded bodes bogey boggy bogus boils boles bolls bolts bombs bonds boned bones
 bongo bonny bonus booed books booms boons boors boost booth boots booty booze boozy borax bored
-bores borne boron bosom bossy bosun botch bough bound bouts bowed bower bowls boxed boxes brace
+bores borne boron bosom bossy bosun botch bough bound bouts bowed bowel bower bowls boxed boxer boxes brace
 brags braid brain brake brand brash brass brats brave bravo brawl brawn brays bread break breed
 brews briar bribe brick bride brief brier brigs brims brine bring brink briny brisk broad broil
 broke brood brook broom broth brown brows brunt brush brute bucks buddy budge buffs buggy bugle
@@ -178,7 +178,7 @@ chomp chops chord chore chose chuck chugs chums chunk churn chute cider cigar ci
 civet civic civil clack claim clamp clams clang clank clans claps clash clasp class claws clays
 clean clear cleat clefs cleft clerk click cliff climb clime cling clink clips cloak clock clods
 clogs clomp clone close cloth clots cloud clout clove clown cloys clubs cluck clued clues clump
-clung coach coals coast coats cobra cocoa codas coded coder codes codex coils coins colas colon
+clung coach coals coast coats cobra cocoa codas coded coder codes codex coils coins colas colds colon
 color colts comas combo combs comer comes comet comfy comic comma conch condo cones conga conic
 cooed cooks cools coops coots coped copes copse coral cords cored corer cores corks corns corny
 corps costs couch cough could count coupe coups court coven cover coves covet cowed cower cowls
@@ -238,7 +238,7 @@ hammy hands handy hangs hanks happy hardy hared harem hares harks harms harps ha
 harts haste hasty hatch hated hater hates hauls haunt haven haves havoc hawks hazel hazes heads
 heady heals heaps heard hears heart heath heats heave heavy hedge heeds heels hefts hefty heirs
 heist helix hello hells helms helps hence henna herbs herds heron hertz hewed hewer hexed hexes
-hider hides hiked hiker hikes hills hilly hilts hinds hinge hints hippo hired hires hitch hives
+hider hides highs hiked hiker hikes hills hilly hilts hinds hinge hints hippo hired hires hitch hives
 hoard hoary hobby hobos hocks hoist hokum holds holed holes holly homed homer homes homey honed
 hones honey honks honor hooch hoods hooks hoops hoots hoped hopes horde horns horse horsy hosed
 hoses hosts hotel hotly hound hours house hovel hover howdy howls huffs huffy huger hulks hulls
@@ -340,7 +340,7 @@ slots slows slugs slump slums slung slunk slurp slurs slush slyer slyly smack sm
 smear smell smelt smile smirk smite smith smock smoke smoky smote snack snags snail snake snaky
 snaps snare snarl sneak sneer snick snide sniff snipe snips snobs snood snoop snoot snore snort
 snout snows snowy snubs snuff soaks soaps soapy soars sober socks sodas sofas soggy soils solar
-soles solid solos solve sonar songs sonic sonny sooth sooty soppy sorer sorry sorts souls sound
+soles solid solos solve sonar songs sonic sonny sooth sooty soppy sorer sores sorry sorts souls sound
 soups soupy sours souse south sowed space spade spake spams spank spans spare spark spars spasm
 spate spats spawn spays speak spear speck specs speed spell spelt spend spent spews spice spicy
 spied spiel spies spike spiky spill spilt spine spins spiny spire spite spits splat splay split
@@ -434,8 +434,8 @@ blocks blokes blonde bloods bloody blooms blotch blouse blower bluest bluffs blu
 boards boasts boated bobbed bobbin bobble bobcat bodice bodies bodily boding bodkin bogeys bogged
 boggle boiled boiler bolder boldly bolted bombed bomber bonbon bonded bongos bonier boning bonnet
 bonsai booing booked bookie boomed boomer boosts booted bootee booths bopped border boring borrow
-bosoms bossed bosses botany bother bottle bottom boughs bought bounce bouncy bounds bounty bovine
-bowers bowing bowled bowler bowman boxcar boxing boyish braced bracer braces braids brains brainy
+bosoms bossed bosses botany bother bottle bottom boughs bought bounce bouncy bounds bounty bovine bowels
+bowers bowing bowled bowler bowman boxcar boxers boxing boyish braced bracer braces braids brains brainy
 braise braked brakes branch brands brandy brassy braved braver braves brawls brawny brayed brazen
 breach breads breaks breast breath breech breeds breeze breezy brewed brewer bribed bribes bricks
 bridal brides bridge bridle briefs bright brings brinks broach brogue broils broken broker bronco
