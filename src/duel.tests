@@ -221,6 +221,20 @@ test "trying a move shows old threats and new" {
     """
 }
 
+test "no block is offered where every tile would score the whole threat" {
+  var duel = built_in_duel(:down, :steady, 1214, ["c5h", "c4a", "e5b", "b5i", "f5a"])
+  expect duel.prompt() == "Your rack is C G R R R T Y. Your move?"
+  expect duel.respond("threats") == """
+    d4: computer +3 with C G L P R T W X Y; you have no block
+    d5: computer +3 with O U; block with C G R T Y (computer +0)
+    b4: computer +1 with H M P; block with C G R T Y (computer +0)
+    f4: computer +1 with H X; block with C G R T Y (computer +0)
+    a5: computer +1 with H P; block with C G R T Y (computer +0)
+    """
+  expect duel.respond("try a1 c").lines()[1]
+    == "d4: computer +3 with C G L P R T W X Y; you have no block"
+}
+
 test "trying a bad move gets just the refusal" {
   var duel = duel_with_he()
   expect duel.respond("try a1 e") == "a1 is taken, and a letter never changes."
