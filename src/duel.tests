@@ -527,6 +527,39 @@ test "each plan can be typed as it's shown, and its letters add what it says" (s
   expect finished > 0
 }
 
+// Writes each letter that a reply offers as a block, and compares what it scores with the threat.
+fn Duel.check_blocks(self, reply: Str, before: Sheet) {
+  for line in reply.lines() {
+    (threat, some(block)) = line.cut_text("; block with ") else continue
+    threatened = threat.words().list()[2].to_int() else panic("no rise")
+    for letter in block.cut_text(" (").0.words() {
+      :write(move) = Command.parse("{threat[..2]} {letter}") else panic("not a move")
+      after = written(before, move)
+      expect score(after, @you.other(), @list) - score(before, @you.other(), @list) < threatened
+    }
+  }
+}
+
+fn written(take drawn: Sheet, move: Move) -> Sheet {
+  require drawn.at(move.square) == blank
+
+  drawn.write(move.square, move.letter)
+  drawn
+}
+
+test "every block that's printed gives the computer less than its threat" (seed: Int) {
+  set_time_limit(120s)
+  var duel = Duel.new(list_of(dense_words), each(Direction.all), :gentle, seed)
+  _ = duel.begin()
+  for turn in 0..18 {
+    (before, move) = (duel.game.sheet, duel.legal_move(turn * 5))
+    (now, tried) = (duel.respond("threats"), duel.type_try(move))
+    duel.check_blocks(now, before)
+    duel.check_blocks(tried, written(before, move))
+    _ = duel.type_move(move)
+  }
+}
+
 test "a game goes the same way whether or not the player asks for advice" {
   (you, level) = (each(Direction.all), each(Level.all))
   var silent = small_duel(you, level, 3), curious = small_duel(you, level, 3)

@@ -2,7 +2,7 @@
 // a Game, so it can't see the computer's rack or the bag.
 import ./display { square_name }
 import ./game { Move, View }
-import ./scoring { rise }
+import ./scoring { rise, score }
 import ./sheet { Direction, Letter, Sheet, Square, blank, spelled }
 import ./tiles { TileSet }
 import ./word_list { WordList }
@@ -29,6 +29,11 @@ fn Outlook.new(view: View, set: TileSet) -> Outlook {
   Outlook { sheet: view.sheet, computer: view.direction.other(), unseen, held: view.rack[..] }
 }
 
+// What one more letter adds to the computer's total.
+spec fn Outlook.gift(self, square: Square, letter: Letter, list: WordList) -> Int {
+  score(@sheet.with_letter(square, letter), @computer, list) - score(@sheet, @computer, list)
+}
+
 fn computer_rise(square: Square, letter: Letter, outlook: Outlook, list: WordList) -> Int {
   require outlook.sheet.at(square) == blank
 
@@ -39,6 +44,19 @@ fn computer_rise(square: Square, letter: Letter, outlook: Outlook, list: WordLis
 
 fn threat_at(square: Square, outlook: Outlook, list: WordList) -> Threat? {
   require outlook.sheet.at(square) == blank
+
+  // The threat isn't overstated: a tile that the computer may have would give it that much.
+  claim if result is some(threat) {
+    threat.square == square
+      and any letter in outlook.unseen { outlook.gift(square, letter, list) == threat.worst.rise }
+  }
+
+  // Each letter that's offered as a block is the player's, and gives the computer less.
+  claim if result is some(threat) {
+    every letter in threat.block.letters {
+      outlook.held.has(letter) and outlook.gift(square, letter, list) < threat.worst.rise
+    }
+  }
 
   var unseen = List<(Letter, Int)>(), held = List<(Letter, Int)>()
   for letter in u8('A')..='Z' {
