@@ -18,6 +18,7 @@ None.
 11. `try` accepts exactly the moves that the game would, and its two numbers are exactly what that
     letter adds to each total.
 12. Trying a move isn't making it. The game goes on exactly as if I hadn't tried.
+13. A letter that's offered as a block gives the computer less in that square than the threat does.
 
 ## Other rules that a player would notice
 - A rack is refilled after every move. Nobody can pass or exchange tiles.
@@ -53,13 +54,14 @@ None.
 - A threat is an empty square where one letter would raise the computer's total. A letter counts
   only if one of its tiles is neither on the sheet nor in my rack.
 - A threat shows its greatest rise with each letter that makes it, and then the letters of my rack
-  that would give the computer least there, even if that's as much as the threat or more.
+  that would give the computer least there. If that's as much as the threat or more, the line ends
+  with "you have no block" instead.
 - `threats` shows up to five: greatest rise first, then the earlier row, then the earlier column.
   There are none once the computer has no turn left.
 - `try` takes a move in any of its forms, and refuses it in the game's own words. With anything
   else after it, even another command, or with nothing, it gets the reply to an unknown line.
 - After its two numbers, `try` shows the whole sheet's threats as `threats` does, but with the letter
-  written and the computer next. So a last empty square can be a threat, and still names its blocks.
+  written and the computer next. So a last empty square can be a threat, and still names any blocks.
   A move that fills the sheet has no threats and no verdict.
 - The blocks that `try` names come from the six tiles that I'd keep, and never from the one that
   I'd draw (rule 9). The tried letter is among them only if I hold another.

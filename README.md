@@ -63,6 +63,8 @@ sheet nor in your rack. Then come the letters of yours that would give it least 
 
     d3: computer +2 with H K P; block with E I R (computer +0)
 
+If none of yours would give it less than the threat, the line ends with `you have no block`.
+
 `try` takes a move in any of its usual forms. It shows what that letter alone would add to each
 total, and then up to five threats, old and new, that you'd face before the computer answers. The
 blocks come from the six tiles that you'd keep. A move that would be refused gets just the refusal.
@@ -102,6 +104,10 @@ line, working out which move or command it is, and printing the reply are only t
   letter adds to each total. If the square is taken or you lack the letter, you get the same reply as
   if you'd made the move. Refusing a square that's off the sheet, the square's name in the reply and
   the threats that follow are only tested.
+- **A block helps.** Each letter that's offered as a block gives the computer less in that square
+  than the threat, and some unseen tile would really give it the threat's amount. The rest is only
+  tested: which sheet and tiles `threats` and `try` start from, that no threat or block is missed, and
+  which are shown and how.
 - **The tiles.** Any list gives 100 to 125, none is made or lost in the deal or in play, and the bag
   never runs out. Each letter's share, and the shuffle, are only tested.
 - **The options.** The game is set up with the side, level and seed that you asked for, and the title
@@ -113,7 +119,7 @@ line, working out which move or command it is, and printing the reply are only t
   tested. Running out of memory isn't ruled out.
 
 Also only tested: that the prompt lists your rack, that `fits` looks at the line that you name, what
-`promise`, `fits`, `check` and `threats` answer, the reason that a refusal gives, how the sheet is
+`promise`, `fits` and `check` answer, the reason that a refusal gives, how the sheet is
 drawn, the exit codes, and how well the computer plays.
 
 One test plays whole games through the command line, and checks each sheet, total and verdict against

@@ -115,8 +115,14 @@ pub fn SlowAdviser.threats(self, is_computer_next: Bool = false) -> Text {
     most = counting.map(letter => @computer_rise(square, letter)).max() else panic("no tiles")
     if most == 0 { continue }
     least = @rack.map(letter => @computer_rise(square, letter)).min() else panic("no rack")
-    text = "{name_of(square)}: computer +{most} with {@letters_worth(most, square, counting)}; "
-      + "block with {@letters_worth(least, square, @rack)} (computer +{least})"
+    advice = if @rack.all(letter => @computer_rise(square, letter) >= most) {
+      "you have no block"
+    } else {
+      "block with {@letters_worth(least, square, @rack)} (computer +{least})"
+    }
+
+    text =
+      "{name_of(square)}: computer +{most} with {@letters_worth(most, square, counting)}; " + advice
     found.push((-most, square, text))
   }
 

@@ -17,8 +17,8 @@ data Outlook { sheet: Sheet, computer: Direction, unseen: List<Letter>, held: Li
 data Outcome { rise: Int, letters: List<Letter> }
 
 // The most that an unseen tile could give the computer in a square, and the least that one of the
-// player's would.
-data Threat { square: Square, worst: Outcome, block: Outcome }
+// player's would, if that's less.
+data Threat { square: Square, worst: Outcome, block: Outcome? }
 
 fn Outlook.new(view: View, set: TileSet) -> Outlook {
   var unseen = List<Letter>()
@@ -52,8 +52,8 @@ fn threat_at(square: Square, outlook: Outlook, list: WordList) -> Threat? {
   }
 
   // Each letter that's offered as a block is the player's, and gives the computer less.
-  claim if result is some(threat) {
-    every letter in threat.block.letters {
+  claim if result is some(threat) and threat.block is some(block) {
+    every letter in block.letters {
       outlook.held.has(letter) and outlook.gift(square, letter, list) < threat.worst.rise
     }
   }
@@ -61,6 +61,13 @@ fn threat_at(square: Square, outlook: Outlook, list: WordList) -> Threat? {
   var unseen = List<(Letter, Int)>(), held = List<(Letter, Int)>()
   for letter in u8('A')..='Z' {
     invariant if outlook.held[0] < letter { not held.is_empty() }
+    invariant every (tile, gift) in unseen {
+      outlook.unseen.has(tile) and gift == outlook.gift(square, tile, list)
+    }
+
+    invariant every (tile, gift) in held {
+      outlook.held.has(tile) and gift == outlook.gift(square, tile, list)
+    }
 
     points = computer_rise(square, letter, outlook, list)
     if outlook.unseen.has(letter) { unseen.push((letter, points)) }
@@ -70,7 +77,8 @@ fn threat_at(square: Square, outlook: Outlook, list: WordList) -> Threat? {
   most = try unseen.map(((_, points)) => points).max()
   if most <= 0 { return none }
   least = held.map(((_, points)) => points).min() else panic("a rack is never empty")
-  Threat { square, worst: outcome_of(unseen, most), block: outcome_of(held, least) }
+  block = if least < most { outcome_of(held, least) } else { none }
+  Threat { square, worst: outcome_of(unseen, most), block }
 }
 
 fn outcome_of(rises: [(Letter, Int)], wanted: Int) -> Outcome {
@@ -87,8 +95,12 @@ fn ranked(outlook: Outlook, list: WordList) -> List<Threat> {
 
 fn Threat.describe(self) -> Text {
   worst = "computer +{@worst.rise} with {spelled(@worst.letters, " ")}"
-  block = "block with {spelled(@block.letters, " ")} (computer +{@block.rise})"
-  "{square_name(@square)}: {worst}; {block}"
+  advice = match @block {
+    some(block) => "block with {spelled(block.letters, " ")} (computer +{block.rise})"
+    none => "you have no block"
+  }
+
+  "{square_name(@square)}: {worst}; {advice}"
 }
 
 fn report(found: [Threat]) -> Text {

@@ -14,9 +14,15 @@ test "nothing is a threat once the computer has no turn left" {
     == "b1: computer +3 with A O; block with T (computer +0)"
 }
 
-test "a block gives the least that it can, which may still be points" {
+test "a block gives the least that it can, which may be points but not the whole threat" {
   expect shown("C.T", "IIIIIOO", "cot it") == "b1: computer +3 with O; block with I (computer +1)"
-  expect shown("C.T", "OOOOOOO", "cot it") == "b1: computer +3 with O; block with O (computer +3)"
+  expect shown("C.T", "OOOOOOO", "cot it") == "b1: computer +3 with O; you have no block"
+}
+
+test "a letter that would give more than the threat is no block" {
+  // The fillers leave Z with seven tiles, and the player holds them all.
+  words = "zoo to zzzzzz " + "abcdefghijklmnp".chars.map(letter => "ss{letter}sss").join(" ")
+  expect shown(".OO", "ZZZZZZZ", words) == "a1: computer +1 with T; you have no block"
 }
 
 // The fillers leave Z with one tile.
@@ -48,8 +54,7 @@ test "after a move, the last square is the computer's" {
 }
 
 test "a move's letter can block only if the rack has another" {
-  expect shown_after('C', "..T", "OOOCOOO", "cot")
-    == "b1: computer +3 with O; block with O (computer +3)"
+  expect shown_after('C', "..T", "OOOCOOO", "cot") == "b1: computer +3 with O; you have no block"
   expect shown_after('C', "..T", "OOOCOOC", "cot")
     == "b1: computer +3 with O; block with C (computer +0)"
 }

@@ -46,7 +46,7 @@ awk 'function spell(word,  letter) {
 BEGIN { spell("") }' > words
 printf 'plan\nplan a\nthreats\n' | "$PROGRAM" --words words --side down --seed 1 > out
 test "$(grep -c '^[A-G]* in column' out)" = 11
-grep -q '^..: computer +1 with A B C D E F G; block with' out
+grep -q '^..: computer +1 with A B C D E F G; you have no block$' out
 
 # Types `try` before every move, with that list. The computer opens at c1, and the rack has four
 # different letters. Each square beside a letter in its row is a threat: 122 over the 35 squares tried.
