@@ -128,6 +128,16 @@ fn built_in_duel(you: Direction, level: Level, seed: Int, moves: [Str]) -> Duel 
   duel
 }
 
+test "fits leaves out a word that a better one would take the place of" {
+  var down = built_in_duel(:down, :steady, 2, ["d2g", "d4e", "a1b"])
+  expect down.respond("fits 1")
+    == "BORE.. could take BORED BORES AD AH AM AN AS AT AW AX BE BY and 33 more"
+
+  var across = built_in_duel(:across, :steady, 7, ["a1e", "d1a"])
+  expect across.respond("fits 1")
+    == "E.BA.. could take BAA BAD BAG BAH BAM BAN BAP BAR BAT BAY EBB AS and 88 more"
+}
+
 test "advice on an empty sheet" {
   var duel = built_in_duel(:across, :steady, 7, [])
   expect duel.respond("threats") == "No threats."

@@ -16,7 +16,9 @@ fn fits_alone(line: Str, list: WordList) -> Text {
 
 test "the words that fit are listed nearest first, and then longest" {
   list = list_of("cat cart carton at dog letter")
-  expect fits_alone("CA", list) == "CA.... could take CAT AT CART DOG CARTON"
+
+  // AT needs two letters, since a T at c1 would score only CAT.
+  expect fits_alone("CA", list) == "CA.... could take CAT CART AT DOG CARTON"
 }
 
 test "a word that wouldn't raise the score isn't offered" {
