@@ -1,4 +1,4 @@
-import ./helpers { list_of, slow_points }
+import ./helpers { list_of, slow_points, slow_scores }
 import ./promise { Index }
 import ./sheet { blank }
 import ./slow_adviser { SlowAdviser }
@@ -408,6 +408,9 @@ fn Duel.check_fits(edit self, words: [Text]) {
       line = @game.sheet.line(direction, number).utf8_lossy()
       better = endings(line, words, @loose_tiles())
         .filter(ending => slow_points(ending.after, words) > slow_points(line, words))
+        .filter(
+          ending => slow_scores(ending.after, ending.start, ending.start + ending.word.size, words)
+        )
       expected = Set.of(better.map(ending => ending.word))
 
       reply = @respond("fits {display.line_name(direction, number)}")

@@ -43,3 +43,10 @@ pub fn slow_points(line: Str, words: [Text]) -> Int {
 
   best
 }
+
+// Returns whether some best way to cut the line has a piece from start to end that's a word.
+pub fn slow_scores(line: Str, start: Int, end: Int, words: [Text]) -> Bool {
+  around = slow_points(line[..start], words) + slow_points(line[end..], words)
+  words.has(line[start..end])
+    and around + (end - start) * (end - start - 1) / 2 == slow_points(line, words)
+}

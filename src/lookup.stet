@@ -1,5 +1,5 @@
 // Answers the player's questions about the word list.
-import ./scoring { best_reading, word_points }
+import ./scoring { Span, best_reading, scores_in, word_points }
 import ./sheet { Line, blank, line_size }
 import ./tiles { Supply, TileSet }
 import ./word_list { WordList, is_playable }
@@ -20,8 +20,21 @@ pub fn check(word: Str, list: WordList, set: TileSet) -> Text {
 // A word that could be written in a line, and how many letters it still needs.
 data Fit { word: Text, missing: Int }
 
+// The word can be written there. It then raises the line's score, and is one of the words that
+// count.
+spec fn scores_at(word: [u8], start: Int, line: Line, list: WordList, supply: Supply) -> Bool {
+  0 <= start < start + word.size <= line_size
+    and supply.written(line, word, start) is some(after)
+    and best_reading(after, list).points > best_reading(line, list).points
+    and scores_in(Span { start, end: start + word.size }, after, list)
+}
+
 // Finds the words that would raise the line's score, the nearest and then the longest first.
 fn improvements(line: Line, list: WordList, supply: Supply) -> List<Fit> {
+  claim every fit in result {
+    any start in 0..line_size { scores_at(fit.word, start, line, list, supply) }
+  }
+
   points_now = best_reading(line, list).points
   var found = List<Fit>()
   for word in list.words {

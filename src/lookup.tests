@@ -1,4 +1,4 @@
-import ./helpers { line_of, list_of, slow_points }
+import ./helpers { line_of, list_of, slow_points, slow_scores }
 
 test "checking a word" {
   list = list_of("ox ink")
@@ -37,21 +37,21 @@ test "the rest are counted as soon as there are more than twelve" {
   expect fits_alone("", list_of(words.join(" "))).ends_with(" XK XL and 1 more")
 }
 
-// Returns the fewest letters that a word needs to raise the line's score, or none if it can't.
+// Returns the fewest letters that a word needs to score and improve the line, or none if it can't.
 fn slow_missing(word: Str, line: Str, words: [Text]) -> Int? {
   var needs = List<Int>()
   for end in word.size..=6 {
     after = "{line[..end - word.size]}{word}{line[end..]}"
     changed = [0, 1, 2, 3, 4, 5].filter(at => after[at] != line[at])
     if changed.all(at => line[at] == '.') and slow_points(after, words) > slow_points(line, words) {
-      needs.push(changed.size)
+      if slow_scores(after, end - word.size, end, words) { needs.push(changed.size) }
     }
   }
 
   needs.min()
 }
 
-test "every line of two letters is offered just the words that would raise its score" {
+test "every line of two letters is offered just the words that would score and improve it" {
   words = each("AA AB BAB", "ABA ABBA BA BABAB BBBAAB").words().map(word => "{word}")
   list = list_of(words.join(" "))
   supply = TileSet.for_list(list).full_supply()

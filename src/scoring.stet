@@ -138,6 +138,15 @@ fn Reading.add(edit self, span: Span) {
   @points += span.points()
 }
 
+// Some set of words that has this one scores as much as the line can.
+pub spec fn scores_in(span: Span, line: Line, list: WordList) -> Bool {
+  any spans: [Span] {
+    spans.has(span)
+      and is_word_set(spans, line, list)
+      and total_worth(spans) == best_reading(line, list).points
+  }
+}
+
 // Returns whether the span is a word of any best set, of which `best_reading` gives just one.
 pub fn is_in_best_set(span: Span, line: Line, list: WordList) -> Bool {
   var rest = line

@@ -1,6 +1,6 @@
 // A slow model of `plan`, `threats` and `try`, for the duel's tests. It shares no code with the
 // game.
-import ./helpers { slow_points }
+import ./helpers { slow_points, slow_scores }
 
 // The squares are in reading order, and `tiles` is the whole set.
 pub data SlowAdviser {
@@ -54,8 +54,7 @@ fn SlowAdviser.plan_at(self, word: Str, number: Int, start: Int) -> SlowPlan? {
   if 2 * moves.size - 1 > copies(@squares, '.') { return none }
 
   line = after.line(@is_across, number)
-  around = slow_points(line[..start], @words) + slow_points(line[start + word.size..], @words)
-  if around + word.size * (word.size - 1) / 2 < slow_points(line, @words) { return none }
+  if not slow_scores(line, start, start + word.size, @words) { return none }
 
   yours = after.total(@is_across) - @total(@is_across)
   if yours == 0 { return none }
