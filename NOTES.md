@@ -19,6 +19,7 @@ None.
     letter adds to each total.
 12. Trying a move isn't making it. The game goes on exactly as if I hadn't tried.
 13. A letter that's offered as a block gives the computer less in that square than the threat does.
+14. Every word that `fits` offers would itself score, in a best set of words for its line.
 
 ## Other rules that a player would notice
 - A rack is refilled after every move. Nobody can pass or exchange tiles.
@@ -41,6 +42,9 @@ None.
   rack.
 - `promise`, `fits` and the computer count on a word only if the tiles that aren't on the sheet yet
   could finish it. The odds of doing so are still estimated from the whole set.
+- `fits` counts a word only at a place where, once written, it raises the line's score and belongs
+  to a best set of words for that line (any, if several tie). Words rank by the fewest letters
+  missing at such a place, then the longest, then alphabetically.
 - `check` says so if a listed word needs more tiles of a letter than the whole set has.
 - A plan is a listed word at one place in one of my lines. It agrees with the letters there, and I
   have a tile and a turn, counting this one, for each missing letter. Once written, it raises the

@@ -40,7 +40,7 @@ The computer wins, 41 to 5.
 |-|-|
 | `c4 e` | write E in column c, row 4 |
 | `promise` | see which squares still hold promise for each side |
-| `fits 4` or `fits c` | list words that would improve that row or column, whatever your rack holds |
+| `fits 4` or `fits c` | list words that would score in that row or column and improve it, whatever your rack holds |
 | `plan` | get a word from your rack for each of your lines, and where to write it |
 | `plan 4` or `plan c` | get up to five such words for one of your lines |
 | `threats` | see up to five squares where one letter would score for the computer, and how to block them |
@@ -108,6 +108,10 @@ line, working out which move or command it is, and printing the reply are only t
   than the threat, and some unseen tile would really give it the threat's amount. The rest is only
   tested: which sheet and tiles `threats` and `try` start from, that no threat or block is missed, and
   which are shown and how.
+- **A word that `fits` finds would score.** At some place in the line, writing it raises the line's
+  score, and it's then in a best set of words. The rest is only tested: that `fits` looks at the line
+  that you name, laying the word out there with the tiles that are left, that no word is missed, and
+  which are shown and how.
 - **The tiles.** Any list gives 100 to 125, none is made or lost in the deal or in play, and the bag
   never runs out. Each letter's share, and the shuffle, are only tested.
 - **The options.** The game is set up with the side, level and seed that you asked for, and the title
@@ -118,9 +122,8 @@ line, working out which move or command it is, and printing the reply are only t
   starts up, shows the prompt, or lays out the sheet, its readings and the `promise` maps is only
   tested. Running out of memory isn't ruled out.
 
-Also only tested: that the prompt lists your rack, that `fits` looks at the line that you name, what
-`promise`, `fits` and `check` answer, the reason that a refusal gives, how the sheet is
-drawn, the exit codes, and how well the computer plays.
+Also only tested: that the prompt lists your rack, what `promise` and `check` answer, the reason that
+a refusal gives, how the sheet is drawn, the exit codes, and how well the computer plays.
 
 One test plays whole games through the command line, and checks each sheet, total and verdict against
 a referee who only reads the screen. Another checks `fits` and the dashes of `promise` at every turn,

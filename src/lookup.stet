@@ -1,5 +1,5 @@
 // Answers the player's questions about the word list.
-import ./scoring { Span, best_reading, scores_in, word_points }
+import ./scoring { Span, best_reading, is_in_best_set, scores_in, word_points }
 import ./sheet { Line, blank, line_size }
 import ./tiles { Supply, TileSet }
 import ./word_list { WordList, is_playable }
@@ -40,8 +40,14 @@ fn improvements(line: Line, list: WordList, supply: Supply) -> List<Fit> {
   for word in list.words {
     var needs = List<Int>()
     for start in 0..=line_size - word.size {
+      invariant needs.is_empty()
+        or any at in 0..line_size { scores_at(word, at, line, list, supply) }
+
       after = supply.written(line, word, start) else continue
-      if best_reading(after, list).points > points_now { needs.push(blanks(line) - blanks(after)) }
+      span = Span { start, end: start + word.size }
+      if best_reading(after, list).points > points_now and is_in_best_set(span, after, list) {
+        needs.push(blanks(line) - blanks(after))
+      }
     }
 
     if needs.min() is some(missing) { found.push(Fit { word: word.utf8_lossy(), missing }) }

@@ -147,12 +147,48 @@ pub spec fn scores_in(span: Span, line: Line, list: WordList) -> Bool {
   }
 }
 
+// Adds a word to a set that leaves room for it.
+spec fn with_span(spans: [Span], span: Span) -> [Span] {
+  last = spans.last() else return [span]
+  if last.end <= span.start {
+    spans + [span]
+  } else {
+    with_span(spans[..spans.size - 1], span) + [last]
+  }
+}
+
+proof fn span_fits_in(spans: [Span], span: Span, edge: Int, line: Line, list: WordList) {
+  require is_word_set(spans, line, list), list.words.has(line[span.start..span.end])
+  require every other in spans { other.end <= span.start or span.end <= other.start }
+  require ends_by(spans, edge), span.end <= edge
+
+  spec joined = with_span(spans, span)
+  claim joined.has(span) and is_word_set(joined, line, list) and ends_by(joined, edge)
+  claim total_worth(joined) == total_worth(spans) + worth(span)
+
+  if spans.last() is some(last) and span.end <= last.start {
+    span_fits_in(spans[..spans.size - 1], span, last.start, line, list)
+  }
+}
+
 // Returns whether the span is a word of any best set, of which `best_reading` gives just one.
 pub fn is_in_best_set(span: Span, line: Line, list: WordList) -> Bool {
+  claim if result { scores_in(span, line, list) }
+
+  if not list.has(line[span.start..span.end]) { return false }
   var rest = line
   for at in span.start..span.end { rest[at] = blank }
-  list.has(line[span.start..span.end])
-    and span.points() + best_reading(rest, list).points == best_reading(line, list).points
+  others = best_reading(rest, list)
+
+  // No word has a blank, so the others lie clear of the span, and are words of the line too.
+  prove every at in 0..line_size {
+    rest[at] == if span.start <= at < span.end { blank } else { line[at] }
+  }
+
+  prove every other in others.spans { other.end <= span.start or span.end <= other.start }
+  prove every other in others.spans { line[other.start..other.end] == rest[other.start..other.end] }
+  proof span_fits_in(others.spans, span, line_size, line, list)
+  span.points() + others.points == best_reading(line, list).points
 }
 
 pub fn score(sheet: Sheet, direction: Direction, list: WordList) -> Int {
