@@ -269,6 +269,16 @@ test "a game ends after 18 moves each, with a verdict" {
   expect duel.is_over() and duel.letters_written() == 36
 }
 
+test "sharp takes a sure win with two squares empty" {
+  moves = "d1j b6n d6k a1i c4k b1g d5c b4b b3g c2h d2s c3f e3d e4u f1i c6i e1d".words().list()
+  duel = built_in_duel(:down, :sharp, 258, moves)
+  [square] = duel.game.sheet.empty_squares() else panic("one square should be left")
+  for letter in "AETUV".bytes {
+    finished = written(duel.game.sheet, Move { square, letter })
+    expect (score(finished, :across, duel.list), score(finished, :down, duel.list)) == (12, 11)
+  }
+}
+
 // All that's said about a move of the computer's. Anything more might give its rack away.
 fn Duel.report_of(self, move: Move) -> Text {
   "The computer writes {Char(move.letter)} at {display.square_name(move.square)}.\n\n"
