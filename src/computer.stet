@@ -2,6 +2,7 @@
 // or the bag.
 import ./game { Move, View, rack_size }
 import ./promise { Index }
+import ./scoring { score }
 import ./sheet { Direction, Letter, Sheet, Square, blank }
 import ./tiles { TileSet }
 import ./word_list { WordList }
@@ -23,10 +24,30 @@ pub fn Computer.new(level: Level, list: WordList) -> Computer {
   Computer { level, index: Index.new(list, TileSet.for_list(list)) }
 }
 
+// The move is legal, and its writer is ahead after any answer with a tile that they can't see.
+spec fn beats_every_answer(move: Move, view: View, list: WordList, set: TileSet) -> Bool {
+  after = view.after(move)
+  view.allows(move) and every answer: Move {
+    last = after.after(answer).sheet
+    if after.sheet.at(answer.square) == blank and view.unseen(set, answer.letter) > 0 {
+      score(last, view.direction, list) > score(last, view.direction.other(), list)
+    }
+  }
+}
+
 // Returns none if the sheet is full.
-pub fn Computer.choose(self, view: View) -> Move? {
+pub fn Computer.choose(self, view: View, list: WordList) -> Move? {
   claim (result is none) == view.sheet.is_full()
   claim if result is some(move) { view.allows(move) }
+
+  // Sharp never passes up a sure win with two squares empty.
+  claim every other: Move {
+    if @level == :sharp
+        and view.sheet.empty_count() == 2
+        and beats_every_answer(other, view, list, @index.tiles) {
+      result is some(move) and beats_every_answer(move, view, list, @index.tiles)
+    }
+  }
 
   claim never panics
   claim terminates

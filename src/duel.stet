@@ -68,12 +68,12 @@ spec fn Duel.computer_view(self) -> View { @game.view(@you.other()) }
 spec fn Duel.accepts(self, move: Move) -> Bool { @game.view(@you).allows(move) }
 
 // The sheet once the computer has made the move that it chooses from a view, if there is one.
-spec fn sheet_with_choice(computer: Computer, view: View) -> Sheet {
-  if computer.choose(view) is some(move) { view.after(move).sheet } else { view.sheet }
+spec fn sheet_with_choice(computer: Computer, view: View, list: WordList) -> Sheet {
+  if computer.choose(view, list) is some(move) { view.after(move).sheet } else { view.sheet }
 }
 
 spec fn Duel.sheet_with_answer(self, move: Move) -> Sheet {
-  sheet_with_choice(@computer, @computer_view().after(move))
+  sheet_with_choice(@computer, @computer_view().after(move), @list)
 }
 
 spec fn Duel.names_winner(self, text: [u8]) -> Bool {
@@ -90,7 +90,7 @@ pub fn Duel.begin(edit self) -> Text {
   claim if old @game.turn == @you {
     @game == old @game
   } else {
-    @game.sheet == sheet_with_choice(@computer, (old self).computer_view())
+    @game.sheet == sheet_with_choice(@computer, (old self).computer_view(), @list)
   }
 
   claim never panics except [display.marked_line, display.message, display.side_by_side]
@@ -202,7 +202,7 @@ fn explain(refusal: Refusal, move: Move) -> Text {
 }
 
 // This is the only place where the computer is told anything about the game.
-fn Duel.computer_move(self) -> Move? { @computer.choose(@game.view(@you.other())) }
+fn Duel.computer_move(self) -> Move? { @computer.choose(@game.view(@you.other()), @list) }
 
 // Plays the computer's move if it has one, and says what it was.
 fn Duel.let_computer_write(edit self) -> Text {

@@ -1,4 +1,4 @@
-import ./helpers { list_of, slow_points, slow_scores }
+import ./helpers { list_of, slow_points, slow_scores, written }
 import ./promise { Index }
 import ./sheet { blank }
 import ./slow_adviser { SlowAdviser }
@@ -288,7 +288,7 @@ fn Duel.report_of(self, move: Move) -> Text {
 test "the opening has the rules, your side and any first move, and nothing else" {
   you = each(Direction.all)
   var duel = Duel.new(list_of("at to ten"), you, :steady, 1)
-  first_move = duel.computer.choose(duel.game.view(:across)) else panic("no move")
+  first_move = duel.computer.choose(duel.game.view(:across), duel.list) else panic("no move")
   opening = duel.begin()
   expect opening == match you {
     :across =>
@@ -304,7 +304,7 @@ test "the computer plays and announces the move that it would choose from its vi
   for _ in 0..17 {
     var game = copy duel.game
     game.play(duel.legal_move(3))
-    expected = stranger.choose(game.view(game.turn)) else panic("no move")
+    expected = stranger.choose(game.view(game.turn), duel.list) else panic("no move")
     game.play(expected)
 
     reply = duel.type_move(duel.legal_move(3))
@@ -561,13 +561,6 @@ fn Duel.check_blocks(self, reply: Str, before: Sheet) {
       expect score(after, @you.other(), @list) - score(before, @you.other(), @list) < threatened
     }
   }
-}
-
-fn written(take drawn: Sheet, move: Move) -> Sheet {
-  require drawn.at(move.square) == blank
-
-  drawn.write(move.square, move.letter)
-  drawn
 }
 
 test "every block that's printed gives the computer less than its threat" (seed: Int) {

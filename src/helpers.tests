@@ -1,5 +1,5 @@
 // Short ways to set up a position, and a slow way to score one, for the tests of several modules.
-import ./game { Rack, rack_size }
+import ./game { Move, Rack, rack_size }
 import ./sheet { Letter, Line, Sheet, Square, blank, line_size }
 import ./word_list { WordList }
 
@@ -22,6 +22,13 @@ pub fn sheet_of(rows: Str) -> Sheet {
     }
   }
 
+  drawn
+}
+
+pub fn written(take drawn: Sheet, move: Move) -> Sheet {
+  require drawn.at(move.square) == blank
+
+  drawn.write(move.square, move.letter)
   drawn
 }
 
