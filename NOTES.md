@@ -20,6 +20,8 @@ None.
 12. Trying a move isn't making it. The game goes on exactly as if I hadn't tried.
 13. A letter that's offered as a block gives the computer less in that square than the threat does.
 14. Every word that `fits` offers would itself score, in a best set of words for its line.
+15. Sharp never passes up a sure win with two squares empty. That's a move that wins whatever I then
+    write, of the tiles that are neither on the sheet nor in its rack.
 
 ## Other rules that a player would notice
 - A rack is refilled after every move. Nobody can pass or exchange tiles.
@@ -37,6 +39,8 @@ None.
   column first, so `e 4c` is refused.
 - An empty line shows the sheet.
 - The computer uses no chance: the same seed, list, options and moves give the same game.
+- Sharp keeps its usual move if that's a sure win, or if there's none. Otherwise it picks among the
+  sure wins by its usual measure. A sure draw gets no such care.
 - The seed is printed at the start, though a second game with it can show the computer's first rack.
 - No question costs a turn. `plan`, `threats` and `try` look at my rack, and the others at neither
   rack.

@@ -32,7 +32,7 @@ The computer wins, 41 to 5.
 | Option | Meaning |
 |-|-|
 | `--side across` or `down` | The direction that you score in. Across, the default, writes first. |
-| `--level gentle`, `steady` or `sharp` | Gentle only builds its own words. Steady, the default, also spoils yours. Sharp plays only to win, and thinks about your reply. |
+| `--level gentle`, `steady` or `sharp` | Gentle only builds its own words. Steady, the default, also spoils yours. Sharp thinks about your reply. With two squares empty it takes any sure win, and otherwise it plays for the best average lead. |
 | `--words FILE` | Plays with your own list, in place of the built-in 13,000 English words. Separate the words with spaces or new lines. A list has no comments, so `# my list` adds MY and LIST. |
 | `--seed N` | Repeats a deal. Every game prints its seed. |
 
@@ -90,6 +90,9 @@ line, working out which move or command it is, and printing the reply are only t
   and none but `quit` ends a game early.
 - **The computer never sees your rack.** Its move depends only on its level, the list, the sheet, its
   direction and its own rack. The sentence that announces the move is only tested.
+- **Sharp takes a sure win.** With two squares empty, if any move of its would win whatever tile you
+  then wrote, it plays such a move. That covers each tile that's neither on the sheet nor in its
+  rack. That it counts those from this game's set is only tested.
 - **Asking can't reveal the computer's rack** or the bag. The prompt, a refusal and the answer to any
   question are the same whatever those hold. Of the questions, only `plan`, `threats` and `try` use
   your rack. That the opening and the reply to a move show only the letter that the computer plays

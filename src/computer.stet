@@ -10,7 +10,7 @@ import ./word_list { WordList }
 pub type Level =
   | gentle  // only builds its own words
   | steady  // spoils yours too, when it's worth a turn
-  | sharp   // plays only to win, and thinks about your reply
+  | sharp   // plays for the best average lead, and thinks about your reply
 
 // Two writers who spoil all that they can leave few long words, so the steady level holds back.
 const steady_spite = 0.4
@@ -24,15 +24,17 @@ pub fn Computer.new(level: Level, list: WordList) -> Computer {
   Computer { level, index: Index.new(list, TileSet.for_list(list)) }
 }
 
-// The move is legal, and its writer is ahead after any answer with a tile that they can't see.
+// If the opponent could give this answer, with a tile that the mover can't see, the mover is still
+// ahead.
+spec fn survives(move: Move, answer: Move, view: View, list: WordList, set: TileSet) -> Bool {
+  last = view.after(move).after(answer).sheet
+  view.after(move).sheet.at(answer.square) != blank
+    or view.unseen(set, answer.letter) <= 0
+    or score(last, view.direction, list) > score(last, view.direction.other(), list)
+}
+
 spec fn beats_every_answer(move: Move, view: View, list: WordList, set: TileSet) -> Bool {
-  after = view.after(move)
-  view.allows(move) and every answer: Move {
-    last = after.after(answer).sheet
-    if after.sheet.at(answer.square) == blank and view.unseen(set, answer.letter) > 0 {
-      score(last, view.direction, list) > score(last, view.direction.other(), list)
-    }
-  }
+  view.allows(move) and every answer: Move { survives(move, answer, view, list, set) }
 }
 
 // Returns none if the sheet is full.
@@ -57,12 +59,62 @@ pub fn Computer.choose(self, view: View, list: WordList) -> Move? {
     :gentle => moves.max_by(move => @gain(view.sheet, move, view.direction))
     :steady => moves.max_by(move => @advantage(view.sheet, move, view.direction, steady_spite))
     :sharp => {
-      ranked = moves.sorted_by(move => -@advantage(view.sheet, move, view.direction))
-      ranked.first_items(shortlist_size).max_by(move => {
-        @advantage(view.sheet, move, view.direction) - @expected_reply(view, move)
-      })
+      usual = try @best_on_average(moves, view)
+      if view.sheet.empty_count() != 2 { return usual }
+
+      // Every move is tried, since a sure win needn't be on the shortlist.
+      sure_wins = moves.filter(move => is_sure_win(move, view, list, @index.tiles))
+      prove every move in moves {
+        sure_wins.has(move) == beats_every_answer(move, view, list, @index.tiles)
+      }
+
+      if sure_wins.is_empty() or sure_wins.has(usual) { return usual }
+      @best_on_average(sure_wins, view)
     }
   }
+}
+
+fn Computer.best_on_average(self, moves: [Move], view: View) -> Move? {
+  proved require every move in moves { view.allows(move) }
+  claim if result is some(move) { moves.has(move) } else { moves.is_empty() }
+  claim never panics
+
+  ranked = moves.sorted_by(move => -@advantage(view.sheet, move, view.direction))
+  ranked.first_items(shortlist_size).max_by(move => {
+    @advantage(view.sheet, move, view.direction) - @expected_reply(view, move)
+  })
+}
+
+// This looks only as far as the opponent's answer, so it's for the last move but one.
+fn is_sure_win(move: Move, view: View, list: WordList, set: TileSet) -> Bool {
+  proved require view.allows(move)
+  claim result == beats_every_answer(move, view, list, set)
+
+  var after = view.sheet
+  after.write(move.square, move.letter)
+  squares = after.empty_squares()
+  for at, square in squares {
+    invariant every answer: Move {
+      if squares[..at].has(answer.square) { survives(move, answer, view, list, set) }
+    }
+
+    for letter in u8('A')..='Z' {
+      invariant every answer: Move {
+        if answer.square == square and answer.letter < letter {
+          survives(move, answer, view, list, set)
+        }
+      }
+
+      if view.unseen(set, letter) <= 0 { continue }
+      var last = copy after
+      last.write(square, letter)
+      if score(last, view.direction, list) <= score(last, view.direction.other(), list) {
+        return false
+      }
+    }
+  }
+
+  true
 }
 
 fn legal_moves(view: View) -> List<Move> {

@@ -100,6 +100,10 @@ test "with two squares empty, sharp makes sure of a win if any move would" (seed
     chosen = computer.choose(view, list) else panic("no move")
     sure_wins = legal_moves(view).filter(move => worst_margin(game, move, list, set) > 0)
     if not sure_wins.is_empty() { expect sure_wins.has(chosen) }
+
+    // Nothing else takes it from its usual choice.
+    usual = computer.best_on_average(legal_moves(view), view) else panic("no move")
+    expect (chosen == usual) == (sure_wins.is_empty() or sure_wins.has(usual))
   }
 }
 

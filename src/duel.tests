@@ -275,7 +275,9 @@ test "sharp takes a sure win with two squares empty" {
   [square] = duel.game.sheet.empty_squares() else panic("one square should be left")
   for letter in "AETUV".bytes {
     finished = written(duel.game.sheet, Move { square, letter })
-    expect (score(finished, :across, duel.list), score(finished, :down, duel.list)) == (12, 11)
+    (theirs, yours) = (score(finished, :across, duel.list), score(finished, :down, duel.list))
+    expect theirs > yours
+    expect finished.at(Square { row: 4, column: 5 }) != 'M' or (theirs, yours) == (12, 11)
   }
 }
 
