@@ -10,6 +10,7 @@ fn with_tool(scene: fn()) {
   files = [
     ("screams", "aa aaaaaa it's\n"),
     ("unplayable", "a correspondence\n"),
+    ("commas", ", ,,"),
     ("notes", note_words),
   ]
   scenarios.run(main, autostart: false, files: files.map(x => (x.0, x.1.bytes)), scene)
@@ -144,7 +145,7 @@ test "a bad list or option stops the program before the game starts" with scenar
   with_tool(() => {
     expect run_command("--words x")
       == CommandResult { exit_code: 2, stderr: "crossed-letter: \"x\": no such file or folder\n" }
-    expect run_command("--words unplayable") == CommandResult {
+    expect run_command("--words {each("unplayable", "commas")}") == CommandResult {
       exit_code: 2,
       stderr: "crossed-letter: the list has no word of 2 to 6 letters A to Z\n",
     }

@@ -8,6 +8,13 @@ test "case, order, repeats and the kind of white space don't matter" {
   expect list.skipped == 0
 }
 
+test "a comma separates entries" {
+  (text, skipped) = each(("cat, dog, emu", 0), ("cat,dog ,,emu,\nit's,a", 2))
+  list = list_of(text)
+  expect list.text() == "CAT DOG EMU"
+  expect list.skipped == skipped
+}
+
 test "an entry that can't be written is skipped whole" {
   list = list_of("a at letter letters it's café x-ray r2d2 c.t")
   expect list.text() == "AT LETTER"
