@@ -31,7 +31,7 @@ pub fn is_playable(word: [u8]) -> Bool {
 // Reads words in either case, separated by white space. Returns none if no word is playable.
 pub fn WordList.parse(text: [u8]) -> WordList? {
   // The list has just the entries that can be written, and the rest are counted as skipped.
-  spec entries = without_byte_order_mark(text).word_list()
+  spec entries = without_byte_order_mark(text).replace(",", " ").word_list()
   spec wanted = playable_in(entries)
   claim (result is none) == wanted.is_empty()
   claim if result is some(list) {

@@ -38,6 +38,33 @@ test "any bytes can be read as a list" (text: List<u8>) {
   }
 }
 
+type Entry = ox | cat | a | letters
+
+table Gap  | text: Str {
+  comma    | ","
+  space    | " "
+  tab      | "\t"
+  new_line | "\r\n"
+}
+
+type Gaps = List<Gap> where not it.is_empty()
+
+test "no mix of commas and white space loses an entry" (entries: List<(Entry, Gaps)>) {
+  var text = ""
+  for (entry, gaps) in entries { text.add(entry.name + gaps.map(gap => gap.text).join("")) }
+  list = list_of("{text}at")
+  expect list.has("AT")
+  expect list.has("OX") == entries.any(((entry, _)) => entry == :ox)
+  expect list.has("CAT") == entries.any(((entry, _)) => entry == :cat)
+  expect list.skipped == entries.count(((entry, _)) => entry is :a | :letters)
+}
+
+test "no other mark separates entries" (mark: u8) {
+  if mark.is_letter() or mark.is_space() or mark == ',' { return }
+  list = WordList.parse(concat(["at ox", [mark], "ax"])) else panic("AT is playable")
+  expect list.text() == "AT" and list.skipped == 1
+}
+
 test "every built-in word is playable, and is listed once" {
   list = WordList.built_in()
   expect list.skipped == 0
