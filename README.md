@@ -33,7 +33,7 @@ The computer wins, 41 to 5.
 |-|-|
 | `--side across` or `down` | The direction that you score in. Across, the default, writes first. |
 | `--level gentle`, `steady` or `sharp` | Gentle only builds its own words. Steady, the default, also spoils yours. Sharp thinks about your reply. With two squares empty it takes any sure win, and otherwise it plays for the best average lead. |
-| `--words FILE` | Plays with your own list, in place of the built-in 13,000 English words. Separate the words with spaces or new lines. A list has no comments, so `# my list` adds MY and LIST. |
+| `--words FILE` | Plays with your own list, in place of the built-in 13,000 English words. Separate the words with spaces, commas or new lines. An entry with any other mark, such as `it's` or `cat;dog`, is skipped. A list has no comments, so `# my list` adds MY and LIST, and the words of a definition are played too. |
 | `--seed N` | Repeats a deal. Every game prints its seed. |
 
 | Type | To |
@@ -78,7 +78,8 @@ The rules below are proved, and each says where its proof stops. They share one 
 line, working out which move or command it is, and printing the reply are only tested.
 
 - **The list** holds exactly those entries of its text that are 2 to 6 letters from A to Z, in either
-  case, and counts the rest as skipped. Reading the right file is only tested.
+  case, and counts the rest as skipped. A comma separates entries just as a space does. Reading the
+  right file is only tested.
 - **A row or column** scores only listed words that don't overlap, and no other such set would score
   more. A side's total is the sum of its own six lines: rows from the left, or columns from the top.
 - **The winner.** The reply that finishes the sheet ends with both totals, and gives the game to the

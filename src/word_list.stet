@@ -28,7 +28,8 @@ pub fn is_playable(word: [u8]) -> Bool {
   min_word_size <= word.size <= line_size and word.all(byte => byte is 'A'..='Z')
 }
 
-// Reads words in either case, separated by white space. Returns none if no word is playable.
+// Reads words in either case, separated by white space or commas. Returns none if no word is
+// playable.
 pub fn WordList.parse(text: [u8]) -> WordList? {
   // The list has just the entries that can be written, and the rest are counted as skipped.
   spec entries = without_byte_order_mark(text).replace(",", " ").word_list()
@@ -40,8 +41,9 @@ pub fn WordList.parse(text: [u8]) -> WordList? {
       and list.skipped == entries.size - wanted.size
   }
 
+  spaced = without_byte_order_mark(text).replace(",", " ")
   var playable = List<List<u8>>(), skipped = 0
-  for entry in without_byte_order_mark(text).words() {
+  for entry in spaced.words() {
     invariant playable + playable_in(_rest.remaining()) == wanted
     invariant playable.size + skipped + _rest.remaining().size == entries.size
 
