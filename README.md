@@ -50,6 +50,8 @@ The computer wins, 41 to 5.
 
 The built-in list isn't a full dictionary. If you doubt a word, `check` settles it.
 
+The marks of `promise` estimate a line's hopes, so a square with a dot may still score at once.
+
 A plan is a word that would score, and that you have the tiles and the turns to finish:
 
     BAIT in row 1: e1 i, f1 t (you +6, computer +0)
