@@ -62,14 +62,8 @@ pub fn Computer.choose(self, view: View, list: WordList) -> Move? {
       usual = try @best_on_average(moves, view)
       if view.sheet.empty_count() != 2 { return usual }
 
-      // Every move is tried, since a sure win needn't be on the shortlist.
-      sure_wins = moves.filter(move => is_sure_win(move, view, list, @index.tiles))
-      prove every move in moves {
-        sure_wins.has(move) == beats_every_answer(move, view, list, @index.tiles)
-      }
-
-      if sure_wins.is_empty() or sure_wins.has(usual) { return usual }
-      @best_on_average(sure_wins, view)
+      wins = sure_wins(view, list, @index.tiles)
+      if wins.is_empty() or wins.has(usual) { usual } else { @best_on_average(wins, view) }
     }
   }
 }
@@ -78,6 +72,7 @@ fn Computer.best_on_average(self, moves: [Move], view: View) -> Move? {
   proved require every move in moves { view.allows(move) }
   claim if result is some(move) { moves.has(move) } else { moves.is_empty() }
   claim never panics
+  claim terminates
 
   ranked = moves.sorted_by(move => -@advantage(view.sheet, move, view.direction))
   ranked.first_items(shortlist_size).max_by(move => {
@@ -85,7 +80,19 @@ fn Computer.best_on_average(self, moves: [Move], view: View) -> Move? {
   })
 }
 
-// This looks only as far as the opponent's answer, so it's for the last move but one.
+// This looks only as far as the opponent's answer, so it's for the last move but one. It tries
+// every move, since a sure win needn't be on the shortlist.
+fn sure_wins(view: View, list: WordList, set: TileSet) -> List<Move> {
+  claim every move: Move {
+    result.has(move) == beats_every_answer(move, view, list, set)
+  }
+
+  claim never panics
+  claim terminates
+
+  legal_moves(view).filter(move => is_sure_win(move, view, list, set))
+}
+
 fn is_sure_win(move: Move, view: View, list: WordList, set: TileSet) -> Bool {
   proved require view.allows(move)
   claim result == beats_every_answer(move, view, list, set)

@@ -98,12 +98,12 @@ test "with two squares empty, sharp makes sure of a win if any move would" (seed
     game = random_ending(set, edit rng)
     view = game.view(:across)
     chosen = computer.choose(view, list) else panic("no move")
-    sure_wins = legal_moves(view).filter(move => worst_margin(game, move, list, set) > 0)
-    if not sure_wins.is_empty() { expect sure_wins.has(chosen) }
+    winning = legal_moves(view).filter(move => worst_margin(game, move, list, set) > 0)
+    if not winning.is_empty() { expect winning.has(chosen) }
 
     // Nothing else takes it from its usual choice.
     usual = computer.best_on_average(legal_moves(view), view) else panic("no move")
-    expect (chosen == usual) == (sure_wins.is_empty() or sure_wins.has(usual))
+    expect (chosen == usual) == (winning.is_empty() or winning.has(usual))
   }
 }
 
