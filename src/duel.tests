@@ -1,31 +1,16 @@
+import ./duel_helpers {
+  at_every_turn, built_in_duel, dense_words, duel_in_progress, gentle_duel, legal_move, next_move,
+  play_next_move, small_duel, sparse_words, turn_of, typed,
+}
 import ./helpers { list_of, slow_points, slow_scores, written }
 import ./promise { Index }
 import ./sheet { blank }
 import ./slow_adviser { SlowAdviser }
 
-fn small_duel(you: Direction, level: Level, seed: Int) -> Duel {
-  var duel = Duel.new(list_of("at to ten net note tone atone letter"), you, level, seed)
-  _ = duel.begin()
-  duel
-}
+// Lets the tests of other modules see what the player can.
+pub fn player_view(duel: Duel) -> View { duel.game.view(duel.you) }
 
 fn Duel.letters_written(self) -> Int { 36 - @game.sheet.empty_squares().size }
-
-// Returns one of the player's legal moves, which the number chooses.
-fn Duel.legal_move(self, choice: Size) -> Move {
-  squares = @game.sheet.empty_squares()
-  Move { square: squares[choice % squares.size], letter: @game.view(@you).rack[choice % 7] }
-}
-
-fn Duel.type_move(edit self, move: Move) -> Text {
-  @respond("{display.square_name(move.square)} {Char(move.letter)}")
-}
-
-fn Duel.type_try(edit self, move: Move) -> Text {
-  @respond("try {display.square_name(move.square)} {Char(move.letter)}")
-}
-
-fn Duel.type_a_move(edit self, choice: Size) -> Text { @type_move(@legal_move(choice)) }
 
 test "Across writes first, whoever that is" {
   expect small_duel(:across, :steady, 1).letters_written() == 0
@@ -59,13 +44,6 @@ test "a question gets the same answer whatever was dealt" {
   }
 
   expect duel.respond(question) == other.respond(question)
-}
-
-// Plays until 16 or 17 squares are filled.
-fn duel_in_progress(you: Direction) -> Duel {
-  var duel = small_duel(you, :steady, 4)
-  for turn in 0..8 { _ = duel.type_a_move(turn * 5) }
-  duel
 }
 
 test "the prompt shows the player's own rack, in order" {
@@ -107,7 +85,7 @@ test "the other questions are answered from this duel's sheet, sides and list" {
 }
 
 test "fits offers no word with an X once the only X is in another line" {
-  var duel = Duel.new(WordList.built_in(), :across, :gentle, 7)
+  var duel = built_in_duel(:across, :gentle, 7)
   expect duel.respond("fits 3").contains(" AX ")
   expect duel.respond("b1 x").starts_with("The computer writes")
   expect duel.respond("fits 1").contains(" AX ")
@@ -115,31 +93,24 @@ test "fits offers no word with an X once the only X is in another line" {
 }
 
 test "check warns of a word that needs more tiles than there are" {
-  var duel = Duel.new(WordList.built_in(), :across, :gentle, 7)
+  var duel = built_in_duel(:across, :gentle, 7)
   expect duel.respond("check jazz")
     == "JAZZ is in the list, but there are too few tiles to spell it."
   expect duel.respond("check quiz") == "QUIZ is in the list, and is worth 6 points."
 }
 
-fn built_in_duel(you: Direction, level: Level, seed: Int, moves: [Str]) -> Duel {
-  var duel = Duel.new(WordList.built_in(), you, level, seed)
-  _ = duel.begin()
-  for move in moves { _ = duel.respond(move) }
-  duel
-}
-
 test "fits leaves out a word that a better one would take the place of" {
-  var down = built_in_duel(:down, :steady, 2, ["d2g", "d4e", "a1b"])
+  var down = built_in_duel(:down, :steady, 2, "d2g d4e a1b")
   expect down.respond("fits 1")
     == "BORE.. could take BORED BORES AD AH AM AN AS AT AW AX BE BY and 33 more"
 
-  var across = built_in_duel(:across, :steady, 7, ["a1e", "d1a"])
+  var across = built_in_duel(:across, :steady, 7, "a1e d1a")
   expect across.respond("fits 1")
     == "E.BA.. could take BAA BAD BAG BAH BAM BAN BAP BAR BAT BAY EBB AS and 88 more"
 }
 
 test "advice on an empty sheet" {
-  var duel = built_in_duel(:across, :steady, 7, [])
+  var duel = built_in_duel(:across, :steady, 7)
   expect duel.respond("threats") == "No threats."
   expect duel.respond("plan c") == "You score across, so name a row."
   expect duel.respond("plan") == """
@@ -153,7 +124,7 @@ test "advice on an empty sheet" {
 }
 
 test "advice after two moves across" {
-  var duel = built_in_duel(:across, :steady, 7, ["a1 e", "d1 a"])
+  var duel = built_in_duel(:across, :steady, 7, "a1e d1a")
   expect duel.respond("plan 1") == """
     BAR in row 1: e1 r (you +3, computer +0)
     BAT in row 1: e1 t (you +3, computer +0)
@@ -171,7 +142,7 @@ test "advice after two moves across" {
 }
 
 test "advice after three moves down" {
-  var duel = built_in_duel(:down, :gentle, 2, ["d2 g", "d3 r", "d4 e"])
+  var duel = built_in_duel(:down, :gentle, 2, "d2g d3r d4e")
   expect duel.respond("plan 4") == "You score down, so name a column."
   expect duel.respond("plan d") == """
     EGRET in column d: d5 t (you +10, computer +0)
@@ -196,7 +167,7 @@ test "plan refuses a bad line name as fits does" {
 }
 
 test "trying a move on an empty sheet" {
-  var duel = built_in_duel(:across, :steady, 42, [])
+  var duel = built_in_duel(:across, :steady, 42)
   expect duel.respond("try a6 x") == """
     X at a6: you +0, computer +0
     a5: computer +1 with A E O; block with B I Q R U (computer +0)
@@ -211,9 +182,7 @@ test "trying a move on an empty sheet" {
 }
 
 // The top rows are LSHT.. and .CE..., and the rack is A A E K O Q R.
-fn duel_with_he() -> Duel {
-  built_in_duel(:across, :steady, 166, ["a1 l", "c1 h", "b2 c"])
-}
+fn duel_with_he() -> Duel { built_in_duel(:across, :steady, 166, "a1l c1h b2c") }
 
 test "trying a move shows old threats and new" {
   var duel = duel_with_he()
@@ -232,7 +201,7 @@ test "trying a move shows old threats and new" {
 }
 
 test "no block is offered where every tile would score the whole threat" {
-  var duel = built_in_duel(:down, :steady, 1214, ["c5h", "c4a", "e5b", "b5i", "f5a"])
+  var duel = built_in_duel(:down, :steady, 1214, "c5h c4a e5b b5i f5a")
   expect duel.prompt() == "Your rack is C G R R R T Y. Your move?"
   expect duel.respond("threats") == """
     d4: computer +3 with C G L P R T W X Y; you have no block
@@ -263,14 +232,14 @@ test "a game ends after 18 moves each, with a verdict" {
   var duel = small_duel(each(Direction.all), each(Level.all), 3)
   for turn in 1..=18 {
     expect not duel.is_over() and duel.game.turn == duel.you
-    expect duel.type_a_move(turn * 5).contains("Read across") == (turn == 18)
+    expect play_next_move(edit duel).contains("Read across") == (turn == 18)
   }
 
   expect duel.is_over() and duel.letters_written() == 36
 }
 
 test "sharp takes a sure win with two squares empty" {
-  moves = "d1j b6n d6k a1i c4k b1g d5c b4b b3g c2h d2s c3f e3d e4u f1i c6i e1d".words().list()
+  moves = "d1j b6n d6k a1i c4k b1g d5c b4b b3g c2h d2s c3f e3d e4u f1i c6i e1d"
   duel = built_in_duel(:down, :sharp, 258, moves)
   [square] = duel.game.sheet.empty_squares() else panic("one square should be left")
   for letter in "AETUV".bytes {
@@ -304,12 +273,13 @@ test "the computer plays and announces the move that it would choose from its vi
   var duel = small_duel(each(Direction.all), level, 2)
   stranger = Computer.new(level, duel.list)
   for _ in 0..17 {
+    move = next_move(duel)
     var game = copy duel.game
-    game.play(duel.legal_move(3))
+    game.play(move)
     expected = stranger.choose(game.view(game.turn), duel.list) else panic("no move")
     game.play(expected)
 
-    reply = duel.type_move(duel.legal_move(3))
+    reply = duel.respond(typed(move))
     expect duel.game == game
     expect reply == duel.report_of(expected)
   }
@@ -317,9 +287,9 @@ test "the computer plays and announces the move that it would choose from its vi
 
 test "the last letter is marked when it's the player's" {
   var duel = small_duel(:down, :gentle, 1)
-  for _ in 0..17 { _ = duel.type_a_move(0) }
-  last = duel.legal_move(0)
-  reply = duel.type_move(last)
+  for _ in 0..17 { _ = play_next_move(edit duel) }
+  last = next_move(duel)
+  reply = duel.respond(typed(last))
   expect reply.starts_with(display.readings(duel.game.sheet, last.square, :down, duel.list))
 }
 
@@ -331,12 +301,12 @@ test "nothing that's typed changes a placed letter" (
   lines: List<Typed>,
 ) {
   var duel = small_duel(you, :steady, seed)
-  for typed in lines {
+  for line in lines {
     if duel.is_over() { break }
     before = duel.game.sheet
-    _ = match typed {
-      :legal_move(choice) => duel.type_a_move(choice)
-      :any_move(move) => duel.type_move(move)
+    _ = match line {
+      :legal_move(choice) => duel.respond(typed(legal_move(duel, choice)))
+      :any_move(move) => duel.respond(typed(move))
       :noise(bytes) => duel.respond(bytes)
     }
 
@@ -348,16 +318,6 @@ test "nothing that's typed changes a placed letter" (
       }
     }
   }
-}
-
-// One built-in word in 400, so that a line has few ways to be finished and some tiles are scarce.
-fn sparse_words(seed: Int) -> List<Text> {
-  var words = List<Text>()
-  for at, word in WordList.built_in().words.keys() {
-    if at % 400 == seed.floor_mod(400) { words.push(word.utf8_lossy()) }
-  }
-
-  words
 }
 
 // Returns the tiles that aren't on the sheet.
@@ -436,16 +396,14 @@ fn Duel.check_fits(edit self, words: [Text]) {
 test "at every turn, promise and fits show just what the tiles that are left can make" (seed: Int) {
   set_time_limit(120s)
   words = sparse_words(seed)
-  var duel = Duel.new(list_of(words.join(" ")), :across, :gentle, seed)
-  for turn in 0..18 {
+  at_every_turn(gentle_duel(words, :across, seed), (edit duel) => {
     duel.check_dashes(words)
     duel.check_fits(words)
-    _ = duel.type_a_move(turn * 5)
-  }
+  })
 }
 
 test "check gives a word's worth just if the tiles can spell it" {
-  var duel = Duel.new(WordList.built_in(), :across, :gentle, 1)
+  var duel = built_in_duel(:across, :gentle, 1)
   loose = duel.loose_tiles()
   for word in duel.list.words.map(letters => letters.utf8_lossy()) {
     expect duel.respond("check {word}").contains("is worth")
@@ -470,33 +428,25 @@ fn Duel.check_advice(edit self, words: [Text]) {
   expect @respond("threats") == model.threats()
 }
 
-// These often overlap and tie, and most racks can make several of them.
-const dense_words = "AN AT NO ON TO ANT NOT TAN TON TOO ANON ONTO TOOT TANTO TATTOO"
-
 test "at every turn, plan and threats agree with a slow model" (seed: Int) {
   set_time_limit(120s)
-  words = each(sparse_words(seed), dense_words.words().map(word => "{word}"))
-  var duel = Duel.new(list_of(words.join(" ")), each(Direction.all), :gentle, seed)
-  _ = duel.begin()
-  for turn in 0..18 {
-    duel.check_advice(words)
-    _ = duel.type_a_move(turn * 5)
-  }
+  words = each(sparse_words(seed), dense_words())
+  at_every_turn(
+    gentle_duel(words, each(Direction.all), seed),
+    (edit duel) => duel.check_advice(words),
+  )
 }
 
 test "at every turn, try agrees with a slow model" (seed: Int, any_move: Move) {
   set_time_limit(120s)
-  words = each(sparse_words(seed), dense_words.words().map(word => "{word}"))
-  var duel = Duel.new(list_of(words.join(" ")), each(Direction.all), :gentle, seed)
-  _ = duel.begin()
-  for turn in 0..18 {
-    for move in [duel.legal_move(seed.floor_mod(1000) + turn), any_move] {
+  words = each(sparse_words(seed), dense_words())
+  at_every_turn(gentle_duel(words, each(Direction.all), seed), (edit duel) => {
+    for move in [legal_move(duel, seed.floor_mod(1000) + turn_of(duel)), any_move] {
       square = 6 * move.square.row + move.square.column
-      expect duel.type_try(move) == duel.slow_adviser(words).trial(square, move.letter)
+      expect duel.respond("try {typed(move)}")
+        == duel.slow_adviser(words).trial(square, move.letter)
     }
-
-    _ = duel.type_a_move(turn * 5)
-  }
+  })
 }
 
 test "try accepts just the moves that the game does, and refuses the rest in its words" {
@@ -505,7 +455,7 @@ test "try accepts just the moves that the game does, and refuses the rest in its
     for letter in "AELNORTZ".bytes {
       move = Move { square, letter }
       var played = copy duel
-      (tried, made) = (played.type_try(move), played.type_move(move))
+      (tried, made) = (played.respond("try {typed(move)}"), played.respond(typed(move)))
       if played.game == duel.game {
         expect tried == made
       } else {
@@ -520,12 +470,12 @@ fn Duel.follow(edit self, plan: Str) -> Bool {
   before = @game.sheet
   var alone = copy before
   (moves, rises) = (plan.cut_text(": ").1 else panic("no moves")).cut_text(" (")
-  for typed in moves.split_text(", ") {
-    :write(move) = Command.parse(typed) else panic("not a move")
+  for step in moves.split_text(", ") {
+    :write(move) = Command.parse(step) else panic("not a move")
     expect alone.at(move.square) == blank
     if @game.sheet.at(move.square) != blank { return false }
 
-    _ = @respond(typed)
+    _ = @respond(step)
     expect @game.sheet.at(move.square) == move.letter
     alone.write(move.square, move.letter)
   }
@@ -538,16 +488,13 @@ fn Duel.follow(edit self, plan: Str) -> Bool {
 
 test "each plan can be typed as it's shown, and its letters add what it says" (seed: Int) {
   set_time_limit(120s)
-  var duel = Duel.new(list_of(dense_words), each(Direction.all), :gentle, seed), finished = 0
-  _ = duel.begin()
-  for turn in 0..18 {
+  var finished = 0
+  at_every_turn(gentle_duel(dense_words(), each(Direction.all), seed), (edit duel) => {
     for plan in duel.respond("plan").lines().filter(line => line != "Your rack has no plan.") {
       var trial = copy duel
       if trial.follow(plan) { finished += 1 }
     }
-
-    _ = duel.type_a_move(turn * 5)
-  }
+  })
 
   expect finished > 0
 }
@@ -567,25 +514,25 @@ fn Duel.check_blocks(self, reply: Str, before: Sheet) {
 
 test "every block that's printed gives the computer less than its threat" (seed: Int) {
   set_time_limit(120s)
-  var duel = Duel.new(list_of(dense_words), each(Direction.all), :gentle, seed)
-  _ = duel.begin()
-  for turn in 0..18 {
-    (before, move) = (duel.game.sheet, duel.legal_move(turn * 5))
-    (now, tried) = (duel.respond("threats"), duel.type_try(move))
+  at_every_turn(gentle_duel(dense_words(), each(Direction.all), seed), (edit duel) => {
+    (before, move) = (duel.game.sheet, next_move(duel))
+    (now, tried) = (duel.respond("threats"), duel.respond("try {typed(move)}"))
     duel.check_blocks(now, before)
     duel.check_blocks(tried, written(before, move))
-    _ = duel.type_move(move)
-  }
+  })
 }
 
 test "a game goes the same way whether or not the player asks for advice" {
   (you, level) = (each(Direction.all), each(Level.all))
   var silent = small_duel(you, level, 3), curious = small_duel(you, level, 3)
-  for turn in 0..18 {
+  while not silent.is_over() {
     for question in ["plan", "plan 1", "plan a", "threats"] { _ = curious.respond(question) }
-    for choice in 0..3 { _ = curious.type_try(curious.legal_move(turn * 5 + choice)) }
+    for variation in 0..3 {
+      _ = curious.respond("try {typed(next_move(curious, variation))}")
+    }
+
     expect curious.respond("sheet") == silent.respond("sheet")
-    expect curious.type_a_move(turn * 5) == silent.type_a_move(turn * 5)
+    expect play_next_move(edit curious) == play_next_move(edit silent)
     expect curious.game == silent.game
   }
 }
