@@ -1,11 +1,10 @@
 import ./duel_helpers {
-  at_every_turn, built_in_duel, dense_words, duel_in_progress, gentle_duel, legal_move, next_move,
-  play_next_move, small_duel, sparse_words, turn_of, typed,
+  at_every_turn, built_in_duel, dense_words, duel_in_progress, gentle_duel, legal_move, model_of,
+  next_move, play_next_move, small_duel, sparse_words, turn_of, typed,
 }
-import ./helpers { list_of, slow_points, slow_scores, written }
+import ./helpers { list_of, written }
 import ./promise { Index }
 import ./sheet { blank }
-import ./slow_adviser { SlowAdviser }
 
 // Lets the tests of other modules see what the player can.
 pub fn player_view(duel: Duel) -> View { duel.game.view(duel.you) }
@@ -320,71 +319,22 @@ test "nothing that's typed changes a placed letter" (
   }
 }
 
-// Returns the tiles that aren't on the sheet.
-fn Duel.loose_tiles(self) -> List<u8> {
-  var loose = concat([TileSet.for_list(@list).letters()])
-  for row in 0..6 {
-    for letter in @game.sheet.line(:across, row).filter(square => square != blank) {
-      _ = loose.remove(loose.find(letter) else panic("a tile was made"))
-    }
-  }
-
-  loose
-}
-
-// A word that real tiles can finish, where it starts, and the line once they have.
-data Ending { word: Text, start: Int, after: Text }
-
-// Lays out the word's missing letters one tile at a time.
-fn laid_out(word: Str, start: Int, line: Str, take loose: List<u8>) -> Ending? {
-  for offset, letter in word.bytes {
-    if line[start + offset] == blank {
-      _ = loose.remove(try loose.find(letter))
-    } else if line[start + offset] != letter {
-      return none
-    }
-  }
-
-  Ending { word, start, after: "{line[..start]}{word}{line[start + word.size..]}" }
-}
-
-fn endings(line: Str, words: [Text], loose: List<u8>) -> List<Ending> {
-  var found = List<Ending>()
-  for word in words {
-    for start in 0..=6 - word.size {
-      if laid_out(word, start, line, loose) is some(ending) { found.push(ending) }
-    }
-  }
-
-  found
-}
-
 fn Duel.check_dashes(edit self, words: [Text]) {
-  maps = @respond("promise")
+  (maps, model) = (@respond("promise"), model_of(self, words))
   for square in @game.sheet.empty_squares() {
     for panel, direction in Direction.all {
-      line = @game.sheet.line(direction, square.line(direction)).utf8_lossy()
-      is_open = endings(line, words, @loose_tiles()).any(ending => {
-        0 <= square.offset(direction) - ending.start < ending.word.size
-      })
-
       mark = maps.lines()[3 + square.row][26 * panel + 3 * square.column + 4]
-      expect (mark != '-') == is_open
+      expect (mark != '-')
+        == model.is_open(direction == :across, square.line(direction), square.offset(direction))
     }
   }
 }
 
 fn Duel.check_fits(edit self, words: [Text]) {
+  model = model_of(self, words)
   for direction in Direction.all {
     for number in 0..6 {
-      line = @game.sheet.line(direction, number).utf8_lossy()
-      better = endings(line, words, @loose_tiles())
-        .filter(ending => slow_points(ending.after, words) > slow_points(line, words))
-        .filter(
-          ending => slow_scores(ending.after, ending.start, ending.start + ending.word.size, words)
-        )
-      expected = Set.of(better.map(ending => ending.word))
-
+      expected = model.fits(direction == :across, number)
       reply = @respond("fits {display.line_name(direction, number)}")
       offered = (reply.cut_text("could take").1 else "").cut_text(" and ").0.words().list()
       expect offered.all(word => expected.has(word)) and offered.size == min(expected.size, 12)
@@ -404,25 +354,15 @@ test "at every turn, promise and fits show just what the tiles that are left can
 
 test "check gives a word's worth just if the tiles can spell it" {
   var duel = built_in_duel(:across, :gentle, 1)
-  loose = duel.loose_tiles()
-  for word in duel.list.words.map(letters => letters.utf8_lossy()) {
-    expect duel.respond("check {word}").contains("is worth")
-      == (laid_out(word, 0, "......", loose) is not none)
-  }
-}
-
-fn Duel.slow_adviser(self, words: [Text]) -> SlowAdviser {
-  SlowAdviser {
-    squares: [0, 1, 2, 3, 4, 5].flat_map(row => concat([@game.sheet.line(:across, row)])),
-    is_across: @you == :across,
-    rack: concat([@game.view(@you).rack]),
-    tiles: concat([TileSet.for_list(@list).letters()]),
-    words,
+  words = WordList.built_in().words.map(word => word.utf8_lossy())
+  model = model_of(duel, words)
+  for word in words {
+    expect duel.respond("check {word}").contains("is worth") == model.can_spell(word)
   }
 }
 
 fn Duel.check_advice(edit self, words: [Text]) {
-  model = @slow_adviser(words)
+  model = model_of(self, words)
   by_line = [0, 1, 2, 3, 4, 5].map(number => @respond("plan {display.line_name(@you, number)}"))
   expect [@respond("plan")] + by_line == model.plans()
   expect @respond("threats") == model.threats()
@@ -443,8 +383,7 @@ test "at every turn, try agrees with a slow model" (seed: Int, any_move: Move) {
   at_every_turn(gentle_duel(words, each(Direction.all), seed), (edit duel) => {
     for move in [legal_move(duel, seed.floor_mod(1000) + turn_of(duel)), any_move] {
       square = 6 * move.square.row + move.square.column
-      expect duel.respond("try {typed(move)}")
-        == duel.slow_adviser(words).trial(square, move.letter)
+      expect duel.respond("try {typed(move)}") == model_of(duel, words).trial(square, move.letter)
     }
   })
 }

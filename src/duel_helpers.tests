@@ -5,6 +5,8 @@ import ./duel { Duel, player_view }
 import ./game { Move, rack_size }
 import ./helpers { list_of }
 import ./sheet { Direction }
+import ./slow_adviser { SlowAdviser }
+import ./tiles { TileSet }
 import ./word_list { WordList }
 
 pub fn small_list() -> WordList { list_of("at to ten net note tone atone letter") }
@@ -83,4 +85,16 @@ pub fn at_every_turn(take duel: Duel, check: fn(edit Duel)) {
   }
 
   expect duel.is_over()
+}
+
+// Tells the slow model what the player can see, in a duel that's played with these words.
+pub fn model_of(duel: Duel, words: [Text]) -> SlowAdviser {
+  view = player_view(duel)
+  SlowAdviser {
+    squares: [0, 1, 2, 3, 4, 5].flat_map(row => concat([view.sheet.line(:across, row)])),
+    is_across: view.direction == :across,
+    rack: concat([view.rack]),
+    tiles: concat([TileSet.for_list(list_of(words.join(" "))).letters()]),
+    words,
+  }
 }

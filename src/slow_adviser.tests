@@ -1,5 +1,5 @@
-// A slow model of `plan`, `threats` and `try`, for the duel's tests. It shares no code with the
-// game.
+// A slow model of `check`, `promise`, `fits`, `plan`, `threats` and `try`. It shares no code with
+// the game.
 import ./helpers { slow_points, slow_scores }
 
 // The squares are in reading order, and `tiles` is the whole set.
@@ -31,6 +31,64 @@ fn SlowAdviser.total(self, is_row: Bool) -> Int {
 
 fn SlowAdviser.title(self, number: Int) -> Text {
   if @is_across { "row {number + 1}" } else { "column {Char("abcdef"[number])}" }
+}
+
+// Returns the tiles that aren't on the sheet.
+fn SlowAdviser.loose_tiles(self) -> List<u8> {
+  var loose = copy @tiles
+  for letter in @squares.filter(square => square != '.') {
+    _ = loose.remove(loose.find(letter) else panic("a tile was made"))
+  }
+
+  loose
+}
+
+// A word that real tiles can finish, where it starts, and the line once they have.
+data Ending { word: Text, start: Int, after: Text }
+
+// Lays out the word's missing letters one tile at a time.
+fn laid_out(word: Str, start: Int, line: Str, take loose: List<u8>) -> Ending? {
+  for offset, letter in word.bytes {
+    if line[start + offset] == '.' {
+      _ = loose.remove(try loose.find(letter))
+    } else if line[start + offset] != letter {
+      return none
+    }
+  }
+
+  Ending { word, start, after: "{line[..start]}{word}{line[start + word.size..]}" }
+}
+
+fn SlowAdviser.endings(self, line: Str) -> List<Ending> {
+  loose = @loose_tiles()
+  var found = List<Ending>()
+  for word in @words {
+    for start in 0..=6 - word.size {
+      if laid_out(word, start, line, loose) is some(ending) { found.push(ending) }
+    }
+  }
+
+  found
+}
+
+pub fn SlowAdviser.can_spell(self, word: Str) -> Bool {
+  laid_out(word, 0, "......", @tiles) is not none
+}
+
+// Returns whether some word can still use a square of a line. If not, `promise` shows a dash.
+pub fn SlowAdviser.is_open(self, is_row: Bool, number: Int, offset: Int) -> Bool {
+  @endings(@line(is_row, number)).any(ending => 0 <= offset - ending.start < ending.word.size)
+}
+
+// Returns every word that `fits` should find for a line.
+pub fn SlowAdviser.fits(self, is_row: Bool, number: Int) -> Set<Text> {
+  line = @line(is_row, number)
+  better = @endings(line).filter(ending => {
+    slow_points(ending.after, @words) > slow_points(line, @words)
+      and slow_scores(ending.after, ending.start, ending.start + ending.word.size, @words)
+  })
+
+  Set.of(better.map(ending => ending.word))
 }
 
 data SlowPlan { rate: F64, moves: Int, word: Text, number: Int, start: Int, text: Text }
