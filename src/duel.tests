@@ -53,24 +53,6 @@ test "the prompt shows the player's own rack, in order" {
   expect duel.prompt() == "Your rack is {rack.map(tile => "{Char(tile)}").join(" ")}. Your move?"
 }
 
-test "fits looks at a row when given a number, and at a column when given a letter" {
-  var duel = duel_in_progress(each(Direction.all))
-  set = TileSet.for_list(duel.list)
-  for number, letter in "abcdef".char_list() {
-    var row = [blank; 6], column = [blank; 6]
-    for at in 0..6 {
-      row[at] = duel.game.sheet.at(Square { row: number, column: at })
-      column[at] = duel.game.sheet.at(Square { row: at, column: number })
-    }
-
-    expect row != column
-    expect duel.respond("fits {number + 1}")
-      == lookup.fits(row, duel.list, set.supply(duel.game.sheet, :across, number))
-    expect duel.respond("fits {letter}")
-      == lookup.fits(column, duel.list, set.supply(duel.game.sheet, :down, number))
-  }
-}
-
 test "the other questions are answered from this duel's sheet, sides and list" {
   you = each(Direction.all)
   var duel = duel_in_progress(you)
@@ -81,31 +63,6 @@ test "the other questions are answered from this duel's sheet, sides and list" {
   expect duel.respond("check tone") == "TONE is in the list, and is worth 6 points."
   expect duel.respond("check ink") == "INK isn't in the list."
   expect duel.respond("help") == help
-}
-
-test "fits offers no word with an X once the only X is in another line" {
-  var duel = built_in_duel(:across, :gentle, 7)
-  expect duel.respond("fits 3").contains(" AX ")
-  expect duel.respond("b1 x").starts_with("The computer writes")
-  expect duel.respond("fits 1").contains(" AX ")
-  expect not duel.respond("fits 3").contains(" AX ")
-}
-
-test "check warns of a word that needs more tiles than there are" {
-  var duel = built_in_duel(:across, :gentle, 7)
-  expect duel.respond("check jazz")
-    == "JAZZ is in the list, but there are too few tiles to spell it."
-  expect duel.respond("check quiz") == "QUIZ is in the list, and is worth 6 points."
-}
-
-test "fits leaves out a word that a better one would take the place of" {
-  var down = built_in_duel(:down, :steady, 2, "d2g d4e a1b")
-  expect down.respond("fits 1")
-    == "BORE.. could take BORED BORES AD AH AM AN AS AT AW AX BE BY and 33 more"
-
-  var across = built_in_duel(:across, :steady, 7, "a1e d1a")
-  expect across.respond("fits 1")
-    == "E.BA.. could take BAA BAD BAG BAH BAM BAN BAP BAR BAT BAY EBB AS and 88 more"
 }
 
 test "advice on an empty sheet" {
@@ -316,48 +273,6 @@ test "nothing that's typed changes a placed letter" (
         expect before.at(square) == blank or duel.game.sheet.at(square) == before.at(square)
       }
     }
-  }
-}
-
-fn Duel.check_dashes(edit self, words: [Text]) {
-  (maps, model) = (@respond("promise"), model_of(self, words))
-  for square in @game.sheet.empty_squares() {
-    for panel, direction in Direction.all {
-      mark = maps.lines()[3 + square.row][26 * panel + 3 * square.column + 4]
-      expect (mark != '-')
-        == model.is_open(direction == :across, square.line(direction), square.offset(direction))
-    }
-  }
-}
-
-fn Duel.check_fits(edit self, words: [Text]) {
-  model = model_of(self, words)
-  for direction in Direction.all {
-    for number in 0..6 {
-      expected = model.fits(direction == :across, number)
-      reply = @respond("fits {display.line_name(direction, number)}")
-      offered = (reply.cut_text("could take").1 else "").cut_text(" and ").0.words().list()
-      expect offered.all(word => expected.has(word)) and offered.size == min(expected.size, 12)
-      expect reply.ends_with(" and {expected.size - 12} more") == (expected.size > 12)
-    }
-  }
-}
-
-test "at every turn, promise and fits show just what the tiles that are left can make" (seed: Int) {
-  set_time_limit(120s)
-  words = sparse_words(seed)
-  at_every_turn(gentle_duel(words, :across, seed), (edit duel) => {
-    duel.check_dashes(words)
-    duel.check_fits(words)
-  })
-}
-
-test "check gives a word's worth just if the tiles can spell it" {
-  var duel = built_in_duel(:across, :gentle, 1)
-  words = WordList.built_in().words.map(word => word.utf8_lossy())
-  model = model_of(duel, words)
-  for word in words {
-    expect duel.respond("check {word}").contains("is worth") == model.can_spell(word)
   }
 }
 

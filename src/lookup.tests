@@ -1,4 +1,10 @@
+import ./display { line_name }
+import ./duel { player_view }
+import ./duel_helpers {
+  at_every_turn, built_in_duel, duel_in_progress, gentle_duel, model_of, small_list, sparse_words,
+}
 import ./helpers { line_of, list_of, slow_points, slow_scores }
+import ./sheet { Direction, Square }
 
 test "checking a word" {
   list = list_of("ox ink")
@@ -7,6 +13,22 @@ test "checking a word" {
   expect check("INK", list, set) == "INK is in the list, and is worth 3 points."
   expect check("PEN", list, set) == "PEN isn't in the list."
   expect check(each("A", "LETTERS", "\u{1b}[2J"), list, set).starts_with("Only words of 2 to 6")
+}
+
+test "check warns of a word that needs more tiles than there are" {
+  var duel = built_in_duel(:across, :gentle, 7)
+  expect duel.respond("check jazz")
+    == "JAZZ is in the list, but there are too few tiles to spell it."
+  expect duel.respond("check quiz") == "QUIZ is in the list, and is worth 6 points."
+}
+
+test "check gives a word's worth just if the tiles can spell it" {
+  var duel = built_in_duel(:across, :gentle, 1)
+  words = WordList.built_in().words.map(word => word.utf8_lossy())
+  model = model_of(duel, words)
+  for word in words {
+    expect duel.respond("check {word}").contains("is worth") == model.can_spell(word)
+  }
 }
 
 // Asks about a line when the rest of the sheet is empty.
@@ -37,6 +59,41 @@ test "the rest are counted as soon as there are more than twelve" {
   expect fits_alone("", list_of(words.join(" "))).ends_with(" XK XL and 1 more")
 }
 
+test "fits looks at a row when given a number, and at a column when given a letter" {
+  var duel = duel_in_progress(each(Direction.all))
+  (drawn, list) = (player_view(duel).sheet, small_list())
+  set = TileSet.for_list(list)
+  for number, letter in "abcdef".char_list() {
+    var row = [blank; 6], column = [blank; 6]
+    for at in 0..6 {
+      row[at] = drawn.at(Square { row: number, column: at })
+      column[at] = drawn.at(Square { row: at, column: number })
+    }
+
+    expect row != column
+    expect duel.respond("fits {number + 1}") == fits(row, list, set.supply(drawn, :across, number))
+    expect duel.respond("fits {letter}") == fits(column, list, set.supply(drawn, :down, number))
+  }
+}
+
+test "fits offers no word with an X once the only X is in another line" {
+  var duel = built_in_duel(:across, :gentle, 7)
+  expect duel.respond("fits 3").contains(" AX ")
+  expect duel.respond("b1 x").starts_with("The computer writes")
+  expect duel.respond("fits 1").contains(" AX ")
+  expect not duel.respond("fits 3").contains(" AX ")
+}
+
+test "fits leaves out a word that a better one would take the place of" {
+  var down = built_in_duel(:down, :steady, 2, "d2g d4e a1b")
+  expect down.respond("fits 1")
+    == "BORE.. could take BORED BORES AD AH AM AN AS AT AW AX BE BY and 33 more"
+
+  var across = built_in_duel(:across, :steady, 7, "a1e d1a")
+  expect across.respond("fits 1")
+    == "E.BA.. could take BAA BAD BAG BAH BAM BAN BAP BAR BAT BAY EBB AS and 88 more"
+}
+
 // Returns the fewest letters that a word needs to score and improve the line, or none if it can't.
 fn slow_missing(word: Str, line: Str, words: [Text]) -> Int? {
   var needs = List<Int>()
@@ -63,4 +120,21 @@ test "every line of two letters is offered just the words that would score and i
 
     expect improvements(line_of(text), list, supply).sorted_by(fit => fit.word[..]) == expected
   }
+}
+
+test "at every turn, fits shows just what the tiles that are left can make" (seed: Int) {
+  set_time_limit(120s)
+  words = sparse_words(seed)
+  at_every_turn(gentle_duel(words, :across, seed), (edit duel) => {
+    model = model_of(duel, words)
+    for direction in Direction.all {
+      for number in 0..6 {
+        expected = model.fits(direction == :across, number)
+        reply = duel.respond("fits {line_name(direction, number)}")
+        offered = (reply.cut_text("could take").1 else "").cut_text(" and ").0.words().list()
+        expect offered.all(word => expected.has(word)) and offered.size == min(expected.size, 12)
+        expect reply.ends_with(" and {expected.size - 12} more") == (expected.size > 12)
+      }
+    }
+  })
 }

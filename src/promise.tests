@@ -1,3 +1,5 @@
+import ./duel { player_view }
+import ./duel_helpers { at_every_turn, gentle_duel, model_of, sparse_words }
 import ./helpers { line_of, list_of, sheet_of }
 import ./scoring { best_reading }
 
@@ -91,4 +93,25 @@ test "the index agrees with a search of the list" (first: Word, more: List<Word>
       expect index.is_open(line, at, supply) == words.any(word => could_cover(word, text, at))
     }
   }
+}
+
+// Reads a square's mark from the reply to `promise`, which has Across's map and then Down's.
+fn mark_in(maps: Str, square: Square, direction: Direction) -> u8 {
+  maps.lines()[3 + square.row][26 * Int(direction) + 3 * square.column + 4]
+}
+
+test "at every turn, promise has a dash just where the tiles that are left make no word" (
+  seed: Int,
+) {
+  set_time_limit(120s)
+  words = sparse_words(seed)
+  at_every_turn(gentle_duel(words, :across, seed), (edit duel) => {
+    (maps, model) = (duel.respond("promise"), model_of(duel, words))
+    for square in player_view(duel).sheet.empty_squares() {
+      for direction in Direction.all {
+        expect (mark_in(maps, square, direction) != '-')
+          == model.is_open(direction == :across, square.line(direction), square.offset(direction))
+      }
+    }
+  })
 }
