@@ -3,7 +3,7 @@
 import ./game { Move, View, rack_size }
 import ./promise { Index }
 import ./scoring { score }
-import ./sheet { Direction, Letter, Sheet, Square, blank }
+import ./sheet { Direction, Sheet, blank }
 import ./tiles { TileSet }
 import ./word_list { WordList }
 

@@ -1,7 +1,9 @@
 import random
+import ./duel { player_view }
+import ./duel_helpers { built_in_duel }
 import ./game { Game }
 import ./helpers { list_of, rack_of, sheet_of, written }
-import ./sheet { spelled }
+import ./sheet { Letter, Square, spelled }
 
 fn move_at(row: Int, column: Int, letter: Letter) -> Move {
   Move { square: Square { row, column }, letter }
@@ -60,6 +62,18 @@ test "the expected reply is the average over every rack" {
     Threat { advantage: 4.0, tiles: 1 },
   ]
   expect (expected_best(copy threats) - (28.0 * 9.0 + 7.0 * 4.0 - 1.0) / 36.0).abs() < 1e-9
+}
+
+test "sharp takes a sure win with two squares empty" {
+  moves = "d1j b6n d6k a1i c4k b1g d5c b4b b3g c2h d2s c3f e3d e4u f1i c6i e1d"
+  (drawn, list) = (player_view(built_in_duel(:down, :sharp, 258, moves)).sheet, WordList.built_in())
+  [square] = drawn.empty_squares() else panic("one square should be left")
+  for letter in "AETUV".bytes {
+    finished = written(drawn, Move { square, letter })
+    (theirs, yours) = (score(finished, :across, list), score(finished, :down, list))
+    expect theirs > yours
+    expect finished.at(Square { row: 4, column: 5 }) != 'M' or (theirs, yours) == (12, 11)
+  }
 }
 
 // Plays at random until two squares are empty.

@@ -1,4 +1,9 @@
-import ./helpers { list_of, rack_of, sheet_of }
+import ./command { Command }
+import ./duel { player_view }
+import ./duel_helpers {
+  at_every_turn, built_in_duel, dense_words, gentle_duel, model_of, next_move, sparse_words, typed,
+}
+import ./helpers { list_of, rack_of, sheet_of, written }
 
 // The player scores down, so the threats are in the rows.
 fn shown(rows: Str, rack: Str, words: Str) -> Text {
@@ -64,4 +69,77 @@ test "a move's tile isn't unseen once it has left the rack" {
     == "a2: computer +3 with Z; block with S (computer +0)"
   expect shown_after('Z', "...... .OO", "SSSSSSZ", words_with_one_z())
     == "a2: computer +1 with T; block with S (computer +0)"
+}
+
+test "an empty sheet has no threats" {
+  var duel = built_in_duel(:across, :steady, 7)
+  expect duel.respond("threats") == "No threats."
+}
+
+test "threats after two moves across" {
+  var duel = built_in_duel(:across, :steady, 7, "a1e d1a")
+
+  // EX is listed, but the player holds the only X, so at a2 it's neither a threat nor a block.
+  expect duel.respond("threats") == """
+    d3: computer +2 with H K P; block with E I R S T W X (computer +0)
+    a2: computer +1 with H; block with E I R S T W (computer +0)
+    c2: computer +1 with E Y; block with I R S T W X (computer +0)
+    """
+}
+
+test "threats after three moves down" {
+  var duel = built_in_duel(:down, :gentle, 2, "d2g d3r d4e")
+  expect duel.respond("threats") == """
+    b3: computer +2 with F N T; block with B G O R U W (computer +0)
+    e3: computer +2 with B C E; block with G O R T U W (computer +0)
+    c1: computer +1 with B H M W Y; block with G O R T U (computer +0)
+    e1: computer +1 with H X; block with B G O R T U W (computer +0)
+    c4: computer +1 with B H M W Y; block with G O R T U (computer +0)
+    """
+}
+
+test "no block is offered where every tile would score the whole threat" {
+  var duel = built_in_duel(:down, :steady, 1214, "c5h c4a e5b b5i f5a")
+  expect duel.prompt() == "Your rack is C G R R R T Y. Your move?"
+  expect duel.respond("threats") == """
+    d4: computer +3 with C G L P R T W X Y; you have no block
+    d5: computer +3 with O U; block with C G R T Y (computer +0)
+    b4: computer +1 with H M P; block with C G R T Y (computer +0)
+    f4: computer +1 with H X; block with C G R T Y (computer +0)
+    a5: computer +1 with H P; block with C G R T Y (computer +0)
+    """
+  expect duel.respond("try a1 c").lines()[1]
+    == "d4: computer +3 with C G L P R T W X Y; you have no block"
+}
+
+test "at every turn, threats agrees with a slow model" (seed: Int) {
+  set_time_limit(120s)
+  words = each(sparse_words(seed), dense_words())
+  at_every_turn(gentle_duel(words, each(Direction.all), seed), (edit duel) => {
+    expect duel.respond("threats") == model_of(duel, words).threats()
+  })
+}
+
+// Writes each letter that a reply offers as a block, and compares what it scores with the threat.
+fn check_blocks(reply: Str, before: Sheet, computer: Direction, list: WordList) {
+  for line in reply.lines() {
+    (threat, some(block)) = line.cut_text("; block with ") else continue
+    threatened = threat.words().list()[2].to_int() else panic("no rise")
+    for letter in block.cut_text(" (").0.words() {
+      :write(move) = Command.parse("{threat[..2]} {letter}") else panic("not a move")
+      after = written(before, move)
+      expect score(after, computer, list) - score(before, computer, list) < threatened
+    }
+  }
+}
+
+test "every block that's printed gives the computer less than its threat" (seed: Int) {
+  set_time_limit(120s)
+  (you, list) = (each(Direction.all), list_of(dense_words().join(" ")))
+  at_every_turn(gentle_duel(dense_words(), you, seed), (edit duel) => {
+    (before, move) = (player_view(duel).sheet, next_move(duel))
+    (now, tried) = (duel.respond("threats"), duel.respond("try {typed(move)}"))
+    check_blocks(now, before, you.other(), list)
+    check_blocks(tried, written(before, move), you.other(), list)
+  })
 }
