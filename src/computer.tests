@@ -9,6 +9,18 @@ fn move_at(row: Int, column: Int, letter: Letter) -> Move {
   Move { square: Square { row, column }, letter }
 }
 
+test "each level answers an opening in its own way" {
+  (level, answers) = each(
+    (Level.gentle, ["S at b6", "I at b4", "T at b5"]),
+    (Level.steady, ["B at c1", "I at a4", "M at a5"]),
+    (Level.sharp, ["B at e1", "P at d1", "T at b3"]),
+  )
+  var duel = built_in_duel(:across, level, 7)
+  for turn, move in ["a1 e", "a3 r", "f6 s"] {
+    expect duel.respond(move).starts_with("The computer writes {answers[turn]}.\n")
+  }
+}
+
 test "it finishes a word in its own direction" {
   list = list_of("cart dog fuzzy")
   computer = Computer.new(each(Level.all), list)

@@ -48,6 +48,10 @@ test "a word that wouldn't raise the score isn't offered" {
   expect fits_alone("CART.X", list) == "No word can improve CART.X"
 }
 
+test "two words that would improve a line only together aren't offered" {
+  expect fits_alone(".BED", list_of("bed obe dog")) == "No word can improve .BED.."
+}
+
 test "a long answer is cut short" {
   list = list_of("abcdefghijklmn".chars.map(letter => "x{letter}").join(" "))
   expect fits_alone("", list) == "...... could take XA XB XC XD XE XF XG XH XI XJ XK XL and 2 more"
@@ -57,6 +61,12 @@ test "the rest are counted as soon as there are more than twelve" {
   words = "abcdefghijklm".chars.map(letter => "x{letter}")
   expect fits_alone("", list_of(words[..12].join(" "))).ends_with(" XK XL")
   expect fits_alone("", list_of(words.join(" "))).ends_with(" XK XL and 1 more")
+}
+
+test "words that tie are in alphabetical order" {
+  var duel = built_in_duel(:across, :steady, 7)
+  expect duel.respond("fits 1")
+    == "...... could take AD AH AM AN AS AT AW AX BE BY DO EH and 12,948 more"
 }
 
 test "fits looks at a row when given a number, and at a column when given a letter" {

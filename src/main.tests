@@ -12,6 +12,8 @@ fn with_tool(scene: fn()) {
     ("unplayable", "a correspondence\n"),
     ("commas", ", ,,"),
     ("notes", note_words),
+    ("glossary", "# my list\nAA rough lava\n"),
+    ("single", "ox\n"),
   ]
   scenarios.run(main, autostart: false, files: files.map(x => (x.0, x.1.bytes)), scene)
 }
@@ -138,6 +140,22 @@ test "a supplied list replaces the built-in one" with scenarios {
   with_tool(() => {
     expect run_command("", input: "check ink").stdout.contains("INK is in the list")
     expect run_command("--words notes", input: "check ink").stdout.contains("INK isn't in the list")
+  })
+}
+
+test "the words of a comment or a definition are played too" with scenarios {
+  with_tool(() => {
+    output = run_command("--words glossary", input: "check my\ncheck lava\n").stdout
+    expect output.contains("\nThe list has 5 words (1 skipped),")
+    expect output.contains("\nMY is in the list, and is worth 1 point.\n")
+    expect output.contains("\nLAVA is in the list, and is worth 6 points.\n")
+  })
+}
+
+test "the title counts one word in the singular" with scenarios {
+  with_tool(() => {
+    expect run_command("--words single --seed 1", input: "").stdout.lines()[1]
+      == "The list has 1 word, the computer is steady, and the seed is 1."
   })
 }
 

@@ -34,6 +34,11 @@ test "a word that's already there, or only equals the line's score, is no plan" 
   expect found("CAT..X", "CATENZZ", "cat ten") == ""
 }
 
+test "two words that would improve a line only together are no plan" {
+  expect for_line(:across, 0, across(".BED", "BBDDGOO"), list_of("bed obe dog"))
+    == "Your rack has no plan for row 1."
+}
+
 test "a plan's word may tie with another for the same squares, but not lose to it" {
   expect found("CA.ENX", "TZZZZZZ", "at cat ten") == "CAT 0, TEN 2"
 }

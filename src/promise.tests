@@ -1,5 +1,5 @@
 import ./duel { player_view }
-import ./duel_helpers { at_every_turn, gentle_duel, model_of, sparse_words }
+import ./duel_helpers { at_every_turn, built_in_duel, gentle_duel, model_of, sparse_words }
 import ./helpers { line_of, list_of, sheet_of }
 import ./scoring { best_reading }
 
@@ -54,6 +54,16 @@ test "the ideal letter may be any from A to Z" {
   index = index_of("mo{Char(u8('a' + each(0..26)))}ley")
   gap = Square { row: 0, column: 2 }
   expect index.promise(sheet_of("MO.LEY"), gap, :across) == 15.0 - index.prospect_alone("MO.LEY")
+}
+
+test "a square with a dot may still score at once" {
+  var duel = built_in_duel(:down, :sharp, 1104, "e2s d5k e1a a3e e5p c2o c3b c4s d2t")
+  expect duel.respond("threats").lines()[2]
+    == "f2: computer +3 with K; block with A D F G I N (computer +0)"
+  expect duel.respond("promise").lines()[3..5].join("\n") == """
+    1 | .  F  L  E  A  4 |    1 | .  F  L  E  A  . |
+    2 | 1  3  O  T  S  . |    2 | 2  .  O  T  S  . |
+    """
 }
 
 // With only two letters, generated words often overlap.
