@@ -35,6 +35,34 @@ pub spec fn View.allows(self, move: Move) -> Bool {
   @sheet.at(move.square) == blank and @rack.has(move.letter)
 }
 
+pub fn View.legal_moves(self) -> List<Move> {
+  claim result.is_empty() == @sheet.is_full()
+  claim every move in result { @allows(move) }
+  claim every move: Move {
+    if @allows(move) { result.has(move) }
+  }
+
+  squares = @sheet.empty_squares()
+  var moves = List<Move>()
+  for at, square in squares {
+    invariant every move: Move {
+      moves.has(move) == (squares[..at].has(move.square) and @rack.has(move.letter))
+    }
+
+    spec earlier = moves
+    for slot, letter in @rack {
+      invariant every move: Move {
+        is_new = move.square == square and @rack[..slot].has(move.letter)
+        moves.has(move) == (earlier.has(move) or is_new)
+      }
+
+      moves.push_unique(Move { square, letter })
+    }
+  }
+
+  moves
+}
+
 // Returns where the move's tile is in the rack, or fails with the reason that the move is refused.
 pub fn View.slot_for(self, move: Move) -> Int {
   claim succeeds == @allows(move)
@@ -56,7 +84,8 @@ pub spec fn View.allows_all(self, moves: [Move]) -> Bool {
     and 2 * moves.size - 1 <= @sheet.squares_with(blank)
 }
 
-// The view once the other writer has made a move.
+// The view once either writer has made a move. Only the sheet changes, so after a writer's own
+// move, the rack still has the tile that was played.
 pub spec fn View.after(self, move: Move) -> View {
   View { ..self, sheet: @sheet.with_letter(move.square, move.letter) }
 }
