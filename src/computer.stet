@@ -2,12 +2,11 @@
 // or the bag.
 part sharp
 
+import ./agreement { Agreement }
 import ./game { Move, View, rack_size }
 import ./promise { Index }
 import ./sheet { Direction, Sheet, blank }
 import ./sure_win { beats_every_answer, sure_wins }
-import ./tiles { TileSet }
-import ./word_list { WordList }
 
 pub type Level =
   | gentle  // only builds its own words
@@ -17,14 +16,16 @@ pub type Level =
 // Two writers who spoil all that they can leave few long words, so the steady level holds back.
 const steady_spite = 0.4
 
-pub type Computer { level: Level, pub readonly index: Index }
+pub type Computer { level: Level, agreed: Agreement, pub readonly index: Index }
 
-pub fn Computer.new(level: Level, list: WordList) -> Computer {
-  Computer { level, index: Index.new(list, TileSet.for_list(list)) }
+pub fn Computer.new(level: Level, agreed: Agreement) -> Computer {
+  claim result.level == level and identical(result.agreed, agreed)
+
+  Computer { level, agreed, index: Index.new(agreed) }
 }
 
 // Returns none if the sheet is full.
-pub fn Computer.choose(self, view: View, list: WordList) -> Move? {
+pub fn Computer.choose(self, view: View) -> Move? {
   claim (result is none) == view.sheet.is_full()
   claim if result is some(move) { view.allows(move) }
 
@@ -32,8 +33,8 @@ pub fn Computer.choose(self, view: View, list: WordList) -> Move? {
   claim every other: Move {
     if @level == :sharp
         and view.sheet.empty_count() == 2
-        and beats_every_answer(other, view, list, @index.tiles) {
-      result is some(move) and beats_every_answer(move, view, list, @index.tiles)
+        and beats_every_answer(other, view, @agreed) {
+      result is some(move) and beats_every_answer(move, view, @agreed)
     }
   }
 
@@ -44,7 +45,7 @@ pub fn Computer.choose(self, view: View, list: WordList) -> Move? {
   match @level {
     :gentle => moves.max_by(move => @gain(view.sheet, move, view.direction))
     :steady => moves.max_by(move => @advantage(view.sheet, move, view.direction, steady_spite))
-    :sharp => @sharp_move(moves, view, list)
+    :sharp => @sharp_move(moves, view)
   }
 }
 
@@ -52,7 +53,7 @@ pub fn Computer.choose(self, view: View, list: WordList) -> Move? {
 fn Computer.gain(self, sheet: Sheet, move: Move, direction: Direction) -> F64 {
   (number, at) = (move.square.line(direction), move.square.offset(direction))
   line = sheet.line(direction, number)
-  supply = @index.tiles.supply(sheet, direction, number)
+  supply = @agreed.tiles.supply(sheet, direction, number)
   @index.prospect_with(line, at, move.letter, supply) - @index.prospect(line, supply)
 }
 

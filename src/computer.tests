@@ -1,8 +1,9 @@
 import ./duel_helpers { built_in_duel }
 import ./game { Game }
-import ./helpers { list_of, rack_of, sheet_of }
+import ./helpers { agreed_on, rack_of, sheet_of }
 import ./scoring { score }
 import ./sheet { Letter, Square, spelled }
+import ./word_list { WordList }
 
 fn move_at(row: Int, column: Int, letter: Letter) -> Move {
   Move { square: Square { row, column }, letter }
@@ -21,63 +22,59 @@ test "each level answers an opening in its own way" {
 }
 
 test "it finishes a word in its own direction" {
-  list = list_of("cart dog fuzzy")
-  computer = Computer.new(each(Level.all), list)
+  computer = Computer.new(each(Level.all), agreed_on("cart dog fuzzy"))
   drawn = sheet_of("CAR A R")
   rack = rack_of("DOGFUTY")
-  expect computer.choose(View { sheet: drawn, direction: :across, rack }, list)
-    == move_at(0, 3, 'T')
-  expect computer.choose(View { sheet: drawn, direction: :down, rack }, list) == move_at(3, 0, 'T')
+  expect computer.choose(View { sheet: drawn, direction: :across, rack }) == move_at(0, 3, 'T')
+  expect computer.choose(View { sheet: drawn, direction: :down, rack }) == move_at(3, 0, 'T')
 }
 
 test "it spoils a long word, unless it's gentle" {
   level = each(Level.all)
   view = View { sheet: sheet_of(". . LET.ER"), direction: :down, rack: rack_of("DOGFUZY") }
-  list = list_of("letter dog fuzzy")
-  move = Computer.new(level, list).choose(view, list) else panic("no move")
+  move = Computer.new(level, agreed_on("letter dog fuzzy")).choose(view) else panic("no move")
   expect (move.square == Square { row: 2, column: 3 }) == (level != :gentle)
 }
 
 test "it spends no turn on spoiling a word that no tile is left to finish" {
   // The fillers leave Z with one tile. Once that's gone, OH is all that Across can hope for.
   fillers = "abcdefghijklmnop".chars.map(letter => "ss{letter}sss").join(" ")
-  list = list_of("enzyme oh {fillers}")
-  computer = Computer.new(each(:steady, :sharp), list)
+  computer = Computer.new(each(:steady, :sharp), agreed_on("enzyme oh {fillers}"))
   corner = each("S", "Z")
   drawn = sheet_of("EN.YME O.ABCD SSSSSS SSSSSS SSSSSS SSSSS{corner}")
-  move = computer.choose(View { sheet: drawn, direction: :down, rack: rack_of("SSSSSSS") }, list)
+  move = computer.choose(View { sheet: drawn, direction: :down, rack: rack_of("SSSSSSS") })
   expect move == if corner == "Z" { move_at(1, 1, 'S') } else { move_at(0, 2, 'S') }
 }
 
 // Returns how many points Across wins by. Game.play fails if a move is illegal.
-fn margin(across: Computer, down: Computer, list: WordList, seed: Int) -> Int {
-  var game = Game.deal(TileSet.for_list(list), seed)
+fn margin(across: Computer, down: Computer, agreed: Agreement, seed: Int) -> Int {
+  var game = Game.deal(agreed.tiles, seed)
   for _ in 0..36 {
     view = game.view(game.turn)
-    chosen = if game.turn == :across { across.choose(view, list) } else { down.choose(view, list) }
+    chosen = if game.turn == :across { across.choose(view) } else { down.choose(view) }
     game.play(chosen else panic("no move"))
   }
 
-  expect across.choose(game.view(:across), list) is none
-  score(game.sheet, :across, list) - score(game.sheet, :down, list)
+  expect across.choose(game.view(:across)) is none
+  score(game.sheet, :across, agreed.list) - score(game.sheet, :down, agreed.list)
 }
 
 type Word = List<Letter> where 2 <= it.size <= 6
 
 test "it finishes a game with any list" (word: Word, level: Level, seed: Int) {
   set_time_limit(120s)
-  list = list_of(spelled(word))
-  _ = margin(Computer.new(level, list), Computer.new(:gentle, list), list, seed)
+  agreed = agreed_on(spelled(word))
+  _ = margin(Computer.new(level, agreed), Computer.new(:gentle, agreed), agreed, seed)
 }
 
 test "each level beats the one below it" {
   set_time_limit(120s)
-  list = WordList.built_in()
-  [gentle, steady, sharp] = Level.all.map(level => Computer.new(level, list)) else panic("levels")
+  agreed = Agreement.new(WordList.built_in())
+  [gentle, steady, sharp] = Level.all.map(level => Computer.new(level, agreed)) else panic("levels")
   var steady_lead = 0, sharp_lead = 0
   for seed in 0..8 {
-    steady_lead += margin(steady, gentle, list, seed) - margin(gentle, steady, list, seed)
-    sharp_lead += margin(sharp, steady, list, seed) - margin(steady, sharp, list, seed)
+    steady_lead += margin(steady, gentle, agreed, seed) - margin(gentle, steady, agreed, seed)
+    sharp_lead += margin(sharp, steady, agreed, seed) - margin(steady, sharp, agreed, seed)
   }
 
   expect steady_lead > 0 and sharp_lead > 0

@@ -1,5 +1,5 @@
-import ./helpers { list_of, sheet_of }
-import ./tiles { TileSet }
+import ./agreement { Agreement }
+import ./helpers { agreed_on, list_of, sheet_of }
 
 fn sample_list() -> WordList { list_of("cat at cows ox toe") }
 
@@ -42,8 +42,7 @@ test "a sheet with no words is a draw" {
 }
 
 test "the promise maps show each side's hopes and dead squares" {
-  list = list_of("letter cat")
-  shown = promise_maps(sheet_of("LET.ER ..X"), :across, Index.new(list, TileSet.for_list(list)))
+  shown = promise_maps(sheet_of("LET.ER ..X"), :across, Index.new(agreed_on("letter cat")))
   expect shown.starts_with("""
        Across (you)              Down (computer)
         a  b  c  d  e  f          a  b  c  d  e  f
@@ -54,7 +53,7 @@ test "the promise maps show each side's hopes and dead squares" {
 }
 
 test "the promise maps say which side is yours" {
-  index = Index.new(sample_list(), TileSet.for_list(sample_list()))
+  index = Index.new(Agreement.new(sample_list()))
   expect promise_maps(sheet_of(""), :down, index).lines()[0]
     == "   Across (computer)         Down (you)"
 }
@@ -71,7 +70,7 @@ test "any sheet can be drawn and read out" (marks: [[Mark; 6]; 6], you: Directio
   }
 
   // The two maps line up, however large their numbers are.
-  maps = promise_maps(drawn, you, Index.new(list, TileSet.for_list(list))).lines()
+  maps = promise_maps(drawn, you, Index.new(Agreement.new(list))).lines()
   expect maps[2..10].all(line => line.size == 48)
   expect verdict(drawn, you, list).lines().size == 3
 }

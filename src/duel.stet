@@ -2,6 +2,7 @@
 // out.
 part secrecy
 
+import ./agreement { Agreement }
 import ./command { Command }
 import ./computer { Computer, Level }
 import ./display
@@ -11,7 +12,6 @@ import ./plans
 import ./scoring { score }
 import ./sheet { Direction, Sheet, Square, spelled }
 import ./threats
-import ./tiles { TileSet }
 import ./trial
 import ./word_list { WordList }
 
@@ -35,7 +35,7 @@ const help = """
   """
 
 pub type Duel {
-  list: WordList,
+  agreed: Agreement,
   computer: Computer,
   game: Game,
   you: Direction,
@@ -43,20 +43,21 @@ pub type Duel {
   has_quit: Bool = false,
 }
   claim every method { @game.sheet.keeps_letters_of(old @game.sheet) }
-  // The list and the sides stay as they were agreed, and the computer learns nothing as it plays.
+  // The list, the tiles and the sides stay as agreed, and the computer learns nothing as it plays.
   claim every method {
-    identical(@list, old @list) and @you == old @you and identical(@computer, old @computer)
+    identical(@agreed, old @agreed) and @you == old @you and identical(@computer, old @computer)
   }
 
 pub fn Duel.new(take list: WordList, you: Direction, level: Level, seed: Int) -> Duel {
-  claim identical(result.list, old list) and result.you == you
-  claim result.game == Game.deal(TileSet.for_list(old list), seed) and not result.has_quit
+  claim identical(result.agreed, Agreement.new(old list)) and result.you == you
+  claim result.game == Game.deal(result.agreed.tiles, seed) and not result.has_quit
 
-  // The computer isn't told the seed or the deal.
-  claim identical(result.computer, Computer.new(level, old list))
+  // The computer has the same list and tiles, but isn't told the seed or the deal.
+  claim identical(result.computer, Computer.new(level, result.agreed))
 
-  game = Game.deal(TileSet.for_list(list), seed)
-  Duel { computer: Computer.new(level, list), list, game, you }
+  agreed = Agreement.new(list)
+  game = Game.deal(agreed.tiles, seed)
+  Duel { computer: Computer.new(level, agreed), agreed, game, you }
 }
 
 pub fn Duel.is_over(self) -> Bool { @has_quit or @game.sheet.is_full() }
@@ -68,17 +69,17 @@ spec fn Duel.computer_view(self) -> View { @game.view(@you.other()) }
 spec fn Duel.accepts(self, move: Move) -> Bool { @game.view(@you).allows(move) }
 
 // The sheet once the computer has made the move that it chooses from a view, if there is one.
-spec fn sheet_with_choice(computer: Computer, view: View, list: WordList) -> Sheet {
-  if computer.choose(view, list) is some(move) { view.after(move).sheet } else { view.sheet }
+spec fn sheet_with_choice(computer: Computer, view: View) -> Sheet {
+  if computer.choose(view) is some(move) { view.after(move).sheet } else { view.sheet }
 }
 
 spec fn Duel.sheet_with_answer(self, move: Move) -> Sheet {
-  sheet_with_choice(@computer, @computer_view().after(move), @list)
+  sheet_with_choice(@computer, @computer_view().after(move))
 }
 
 spec fn Duel.names_winner(self, text: [u8]) -> Bool {
-  yours = score(@game.sheet, @you, @list)
-  theirs = score(@game.sheet, @you.other(), @list)
+  yours = score(@game.sheet, @you, @agreed.list)
+  theirs = score(@game.sheet, @you.other(), @agreed.list)
   display.names_winner(text, yours, theirs)
 }
 
@@ -90,7 +91,7 @@ pub fn Duel.begin(edit self) -> Text {
   claim if old @game.turn == @you {
     @game == old @game
   } else {
-    @game.sheet == sheet_with_choice(@computer, (old self).computer_view(), @list)
+    @game.sheet == sheet_with_choice(@computer, (old self).computer_view())
   }
 
   claim never panics except [display.marked_line, display.message, display.side_by_side]
@@ -117,7 +118,7 @@ pub fn Duel.respond(edit self, line: [u8]) -> Text {
 
   // Trying a move that the game would accept shows exactly what its letter adds to each total.
   claim if Command.parse(line) returns :try_move(move) and @accepts(move) {
-    trial.gives_rises(result, move, @game.view(@you), @list)
+    trial.gives_rises(result, move, @game.view(@you), @agreed.list)
   }
 
   // The move that finishes the sheet is answered with the right winner and both totals.
@@ -140,14 +141,15 @@ pub fn Duel.respond(edit self, line: [u8]) -> Text {
     :write(move) => @write(move)
     :sheet => @position()
     :promise => display.promise_maps(@game.sheet, @you, @computer.index)
-    :check(word) => lookup.check(word, @list, @computer.index.tiles)
+    :check(word) => lookup.check(word, @agreed)
     :fits(direction, number) => {
-      supply = @computer.index.tiles.supply(@game.sheet, direction, number)
-      lookup.fits(@game.sheet.line(direction, number), @list, supply)
+      supply = @agreed.tiles.supply(@game.sheet, direction, number)
+      lookup.fits(@game.sheet.line(direction, number), @agreed.list, supply)
     }
-    :plan => plans.for_sheet(@game.view(@you), @list)
-    :plan_line(direction, number) => plans.for_line(direction, number, @game.view(@you), @list)
-    :threats => threats.for_sheet(@game.view(@you), @list, @computer.index.tiles)
+    :plan => plans.for_sheet(@game.view(@you), @agreed.list)
+    :plan_line(direction, number) =>
+      plans.for_line(direction, number, @game.view(@you), @agreed.list)
+    :threats => threats.for_sheet(@game.view(@you), @agreed)
     :try_move(move) => @try_move(move)
     :help => help
     :quit => @quit()
@@ -189,9 +191,7 @@ fn Duel.write(edit self, move: Move) -> Text {
 }
 
 fn Duel.try_move(self, move: Move) -> Text {
-  trial.for_move(move, @game.view(@you), @list, @computer.index.tiles) catch refusal {
-    explain(refusal, move)
-  }
+  trial.for_move(move, @game.view(@you), @agreed) catch refusal { explain(refusal, move) }
 }
 
 fn explain(refusal: Refusal, move: Move) -> Text {
@@ -202,7 +202,7 @@ fn explain(refusal: Refusal, move: Move) -> Text {
 }
 
 // This is the only place where the computer is told anything about the game.
-fn Duel.computer_move(self) -> Move? { @computer.choose(@game.view(@you.other()), @list) }
+fn Duel.computer_move(self) -> Move? { @computer.choose(@game.view(@you.other())) }
 
 // Plays the computer's move if it has one, and says what it was.
 fn Duel.let_computer_write(edit self) -> Text {
@@ -216,9 +216,9 @@ fn Duel.let_computer_write(edit self) -> Text {
 fn Duel.position(self) -> Text {
   claim if @game.sheet.is_full() { @names_winner(result) }
 
-  shown = display.readings(@game.sheet, @latest, @you, @list)
+  shown = display.readings(@game.sheet, @latest, @you, @agreed.list)
   if not @game.sheet.is_full() { return shown }
-  paragraphs([shown, display.verdict(@game.sheet, @you, @list)])
+  paragraphs([shown, display.verdict(@game.sheet, @you, @agreed.list)])
 }
 
 fn paragraphs(texts: [Text]) -> Text {

@@ -1,5 +1,7 @@
 // The conversation itself. Each kind of advice is tested beside the module that gives it.
-import ./duel_helpers { duel_in_progress, legal_move, next_move, play_next_move, small_duel, typed }
+import ./duel_helpers {
+  duel_in_progress, legal_move, next_move, play_next_move, small_duel, small_list, typed,
+}
 import ./helpers { list_of }
 import ./promise { Index }
 import ./sheet { blank }
@@ -56,9 +58,10 @@ test "the other questions are answered from this duel's sheet, sides and list" {
   you = each(Direction.all)
   var duel = duel_in_progress(you)
   drawn = duel.game.sheet
-  index = Index.new(duel.list, TileSet.for_list(duel.list))
+  index = Index.new(Agreement.new(small_list()))
   expect duel.respond("promise") == display.promise_maps(drawn, you, index)
-  expect duel.respond(each("sheet", "")) == display.readings(drawn, duel.latest, you, duel.list)
+  expect duel.respond(each("sheet", ""))
+    == display.readings(drawn, duel.latest, you, duel.agreed.list)
   expect duel.respond("check tone") == "TONE is in the list, and is worth 6 points."
   expect duel.respond("check ink") == "INK isn't in the list."
   expect duel.respond("help") == help
@@ -77,17 +80,17 @@ test "a game ends after 18 moves each, with a verdict" {
 // All that's said about a move of the computer's. Anything more might give its rack away.
 fn Duel.report_of(self, move: Move) -> Text {
   "The computer writes {Char(move.letter)} at {display.square_name(move.square)}.\n\n"
-    + display.readings(@game.sheet, move.square, @you, @list)
+    + display.readings(@game.sheet, move.square, @you, @agreed.list)
 }
 
 test "the opening has the rules, your side and any first move, and nothing else" {
   you = each(Direction.all)
   var duel = Duel.new(list_of("at to ten"), you, :steady, 1)
-  first_move = duel.computer.choose(duel.game.view(:across), duel.list) else panic("no move")
+  first_move = duel.computer.choose(duel.game.view(:across)) else panic("no move")
   opening = duel.begin()
   expect opening == match you {
     :across =>
-      "{help}\n\nYou score across.\n\n{display.readings(Sheet.new(), none, you, duel.list)}"
+      "{help}\n\nYou score across.\n\n{display.readings(Sheet.new(), none, you, duel.agreed.list)}"
     :down => "{help}\n\nYou score down.\n\n{duel.report_of(first_move)}"
   }
 }
@@ -95,12 +98,12 @@ test "the opening has the rules, your side and any first move, and nothing else"
 test "the computer plays and announces the move that it would choose from its view alone" {
   level = each(Level.all)
   var duel = small_duel(each(Direction.all), level, 2)
-  stranger = Computer.new(level, duel.list)
+  stranger = Computer.new(level, Agreement.new(small_list()))
   for _ in 0..17 {
     move = next_move(duel)
     var game = copy duel.game
     game.play(move)
-    expected = stranger.choose(game.view(game.turn), duel.list) else panic("no move")
+    expected = stranger.choose(game.view(game.turn)) else panic("no move")
     game.play(expected)
 
     reply = duel.respond(typed(move))
@@ -114,7 +117,7 @@ test "the last letter is marked when it's the player's" {
   for _ in 0..17 { _ = play_next_move(edit duel) }
   last = next_move(duel)
   reply = duel.respond(typed(last))
-  expect reply.starts_with(display.readings(duel.game.sheet, last.square, :down, duel.list))
+  expect reply.starts_with(display.readings(duel.game.sheet, last.square, :down, duel.agreed.list))
 }
 
 type Typed = legal_move(u8) | any_move(Move) | noise(List<u8>)

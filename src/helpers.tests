@@ -1,4 +1,5 @@
 // Short ways to set up a position, and a slow way to score one, for the tests of several modules.
+import ./agreement { Agreement }
 import ./game { Move, Rack, rack_size }
 import ./sheet { Letter, Line, Sheet, Square, blank, line_size }
 import ./word_list { WordList }
@@ -39,6 +40,8 @@ pub fn rack_of(letters: Str) -> Rack {
 }
 
 pub fn list_of(words: Str) -> WordList { WordList.parse(words) else panic("no playable word") }
+
+pub fn agreed_on(words: Str) -> Agreement { Agreement.new(list_of(words)) }
 
 // Tries every way to cut the line into pieces, where a piece scores if it's a word.
 pub fn slow_points(line: Str, words: [Text]) -> Int {

@@ -1,16 +1,17 @@
 // Answers the player's questions about the word list.
+import ./agreement { Agreement }
 import ./scoring { Span, best_reading, is_in_best_set, scores_in, word_points }
 import ./sheet { Line, blank, line_size }
-import ./tiles { Supply, TileSet }
+import ./tiles { Supply }
 import ./word_list { WordList, is_playable }
 
 const max_words_shown = 12
 
 // The word is in capitals. It's only repeated if it's all letters, and so is safe to print.
-pub fn check(word: Str, list: WordList, set: TileSet) -> Text {
+pub fn check(word: Str, agreed: Agreement) -> Text {
   if not is_playable(word) { return "Only words of 2 to 6 letters from A to Z can score." }
-  if not list.has(word) { return "{word} isn't in the list." }
-  if set.full_supply().written([blank; line_size], word, 0) is none {
+  if not agreed.list.has(word) { return "{word} isn't in the list." }
+  if agreed.tiles.full_supply().written([blank; line_size], word, 0) is none {
     return "{word} is in the list, but there are too few tiles to spell it."
   }
 

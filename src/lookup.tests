@@ -3,16 +3,16 @@ import ./duel { player_view }
 import ./duel_helpers {
   at_every_turn, built_in_duel, duel_in_progress, gentle_duel, model_of, small_list, sparse_words,
 }
-import ./helpers { line_of, list_of, slow_points, slow_scores }
+import ./helpers { agreed_on, line_of, list_of, slow_points, slow_scores }
 import ./sheet { Direction, Square }
+import ./tiles { TileSet }
 
 test "checking a word" {
-  list = list_of("ox ink")
-  set = TileSet.for_list(list)
-  expect check("OX", list, set) == "OX is in the list, and is worth 1 point."
-  expect check("INK", list, set) == "INK is in the list, and is worth 3 points."
-  expect check("PEN", list, set) == "PEN isn't in the list."
-  expect check(each("A", "LETTERS", "\u{1b}[2J"), list, set).starts_with("Only words of 2 to 6")
+  agreed = agreed_on("ox ink")
+  expect check("OX", agreed) == "OX is in the list, and is worth 1 point."
+  expect check("INK", agreed) == "INK is in the list, and is worth 3 points."
+  expect check("PEN", agreed) == "PEN isn't in the list."
+  expect check(each("A", "LETTERS", "\u{1b}[2J"), agreed).starts_with("Only words of 2 to 6")
 }
 
 test "check warns of a word that needs more tiles than there are" {

@@ -1,9 +1,10 @@
 // An index of the word list, which judges what an unfinished line may still be worth. It knows
 // nothing of either rack.
+import ./agreement { Agreement }
 import ./scoring { word_points }
 import ./sheet { Direction, Letter, Line, Position, Sheet, Square, blank, line_size }
 import ./tiles { Supply, TileSet }
-import ./word_list { WordList, min_word_size }
+import ./word_list { min_word_size }
 
 // These two were tuned by playing the computer against itself.
 // The chance that a writer gets to fill a square before the opponent spoils it.
@@ -39,11 +40,11 @@ fn blanks_in(key: Int) -> Int {
 data Completions { words: List<Line> = [], chance: F64 = 0.0 }
 
 // Holds each pattern that some word fits, and the tiles that the words are spelled with.
-pub type Index { patterns: Map<Int, Completions>, pub readonly tiles: TileSet }
+pub type Index { patterns: Map<Int, Completions>, tiles: TileSet }
 
-pub fn Index.new(list: WordList, tiles: TileSet) -> Index {
-  var index = Index { patterns: Map(), tiles }
-  for word in list.words {
+pub fn Index.new(agreed: Agreement) -> Index {
+  var index = Index { patterns: Map(), tiles: agreed.tiles }
+  for word in agreed.list.words {
     var padded = [blank; line_size]
     for at, letter in word { padded[at] = letter }
     index.add_patterns(padded, word, empty_key, 1.0)

@@ -1,12 +1,10 @@
 import ./duel { player_view }
 import ./duel_helpers { at_every_turn, built_in_duel, gentle_duel, model_of, sparse_words }
-import ./helpers { line_of, list_of, sheet_of }
+import ./helpers { agreed_on, line_of, list_of, sheet_of }
 import ./scoring { best_reading }
+import ./word_list { WordList }
 
-fn index_of(words: Str) -> Index {
-  list = list_of(words)
-  Index.new(list, TileSet.for_list(list))
-}
+fn index_of(words: Str) -> Index { Index.new(agreed_on(words)) }
 
 // Judges a line when the rest of the sheet is empty.
 fn Index.prospect_alone(self, text: Str) -> F64 { @prospect(line_of(text), @tiles.full_supply()) }
@@ -34,8 +32,7 @@ test "a square can hold promise for one side and none for the other" {
 
 test "a square holds no promise once the tiles that it needs are used up" {
   // This list has two K's, and only TUCK can end the first row.
-  list = WordList.built_in()
-  index = Index.new(list, TileSet.for_list(list))
+  index = Index.new(Agreement.new(WordList.built_in()))
   gap = Square { row: 0, column: 5 }
   expect index.promise(sheet_of("KCTUC."), gap, :across) is some(gain) and gain > 5.0
   expect index.promise(sheet_of("KCTUC. K"), gap, :across) is none
@@ -43,8 +40,7 @@ test "a square holds no promise once the tiles that it needs are used up" {
 
 test "the ideal letter is one that has a tile left" {
   // The only Z would make BREEZE. Without it, the best that's left is a shorter word.
-  list = WordList.built_in()
-  index = Index.new(list, TileSet.for_list(list))
+  index = Index.new(Agreement.new(WordList.built_in()))
   gap = Square { row: 0, column: 4 }
   expect index.promise(sheet_of("BREE.E"), gap, :across) is some(gain) and gain > 10.0
   expect index.promise(sheet_of("BREE.E Z"), gap, :across) is some(gain) and 0.0 < gain < 10.0

@@ -6,13 +6,13 @@ part of computer
 const shortlist_size = 10
 
 // The average can pass up a sure win, so with two squares empty those come first.
-fn Computer.sharp_move(self, moves: [Move], view: View, list: WordList) -> Move? {
+fn Computer.sharp_move(self, moves: [Move], view: View) -> Move? {
   proved require every move in moves { view.allows(move) }
 
   usual = try @best_on_average(moves, view)
   if view.sheet.empty_count() != 2 { return usual }
 
-  wins = sure_wins(view, list, @index.tiles)
+  wins = sure_wins(view, @agreed)
   if wins.is_empty() or wins.has(usual) { usual } else { @best_on_average(wins, view) }
 }
 
@@ -48,12 +48,12 @@ fn Computer.expected_reply(self, view: View, move: Move) -> F64 {
     invariant replies.size == letter - 'A' and are_small(replies)
 
     // In the end this is at least 57: of 100 tiles or more, at most 36 are placed and 7 are held.
-    invariant replies.sum(reply => reply.tiles) == view.unseen_below(@index.tiles, letter)
+    invariant replies.sum(reply => reply.tiles) == view.unseen_below(@agreed.tiles, letter)
 
     advantages =
       squares.map(square => @advantage(after, Move { square, letter }, view.direction.other()))
     advantage = advantages.max() else return 0.0  // The move filled the sheet.
-    replies.push(Reply { advantage, tiles: view.unseen(@index.tiles, letter) })
+    replies.push(Reply { advantage, tiles: view.unseen(@agreed.tiles, letter) })
   }
 
   expected_best(replies)

@@ -2,19 +2,20 @@ import random
 import ./duel { player_view }
 import ./duel_helpers { built_in_duel }
 import ./game { Game }
-import ./helpers { list_of, rack_of, sheet_of, written }
+import ./helpers { agreed_on, rack_of, sheet_of, written }
 import ./scoring { score }
 import ./sheet { Square }
+import ./tiles { TileSet }
+import ./word_list { WordList }
 
 test "sharp gives up a word of its own to stop a longer one that you'd probably finish" {
   // Down can finish BOOB for 6 points, but then any A gives Across 15.
   drawn = sheet_of("AAAAA. ZZZZZZ BZZZZZ OZZZZZ OZZZZZ .ZZZZZ")
   view = View { sheet: drawn, direction: :down, rack: rack_of("BBBBBBB") }
-  list = list_of("aaaaaa boob zyzyzy yzzyzz")
-  computer = Computer.new(:sharp, list)
+  computer = Computer.new(:sharp, agreed_on("aaaaaa boob zyzyzy yzzyzz"))
   (finish, block) = (move_at(5, 0, 'B'), move_at(0, 5, 'B'))
   expect computer.advantage(drawn, finish, :down) > computer.advantage(drawn, block, :down)
-  expect computer.choose(view, list) == block
+  expect computer.choose(view) == block
 
   // The reply that it fears is Across's. No move of Down's could be worth this much.
   expect 10.0 < computer.expected_reply(view, finish) < 15.0
@@ -56,14 +57,15 @@ fn random_ending(set: TileSet, edit rng: random.Rng) -> Game {
 }
 
 // Makes Across's last move, and returns its least lead over the tiles that Down might answer with.
-fn worst_margin(take game: Game, move: Move, list: WordList, set: TileSet) -> Int {
+fn worst_margin(take game: Game, move: Move, agreed: Agreement) -> Int {
   view = game.view(:across)
   game.play(move)
   [square] = game.sheet.empty_squares() else panic("one square should be left")
-  answers = Set.of(set.letters()).keys().filter(letter => view.unseen(set, letter) > 0)
+  answers =
+    Set.of(agreed.tiles.letters()).keys().filter(letter => view.unseen(agreed.tiles, letter) > 0)
   margins = answers.map(letter => {
     last = written(game.sheet, Move { square, letter })
-    score(last, :across, list) - score(last, :down, list)
+    score(last, :across, agreed.list) - score(last, :down, agreed.list)
   })
 
   margins.min() else panic("no tile is unseen")
@@ -73,14 +75,14 @@ test "with two squares empty, sharp makes sure of a win if any move would" (seed
   set_time_limit(120s)
 
   // A rare letter can turn a close game without doing much to the average.
-  list = list_of("ab ba aaaaaa bbbbbb aabbaa bbaabb abc bad eab fba aag bbh iaa jbb")
-  (computer, set) = (Computer.new(:sharp, list), TileSet.for_list(list))
+  agreed = agreed_on("ab ba aaaaaa bbbbbb aabbaa bbaabb abc bad eab fba aag bbh iaa jbb")
+  computer = Computer.new(:sharp, agreed)
   var rng = random.new(seed)
   for _ in 0..100 {
-    game = random_ending(set, edit rng)
+    game = random_ending(agreed.tiles, edit rng)
     view = game.view(:across)
-    chosen = computer.choose(view, list) else panic("no move")
-    winning = view.legal_moves().filter(move => worst_margin(game, move, list, set) > 0)
+    chosen = computer.choose(view) else panic("no move")
+    winning = view.legal_moves().filter(move => worst_margin(game, move, agreed) > 0)
     if not winning.is_empty() { expect winning.has(chosen) }
 
     // Nothing else takes it from its usual choice.

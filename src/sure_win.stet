@@ -1,4 +1,5 @@
 // The exact ending: with two squares empty, the moves that win whatever the opponent then writes.
+import ./agreement { Agreement }
 import ./game { Move, View }
 import ./scoring { score }
 import ./sheet { blank }
@@ -15,51 +16,52 @@ spec fn leads_after(move: Move, answer: Move, view: View, list: WordList) -> Boo
   score(last, view.direction, list) > score(last, view.direction.other(), list)
 }
 
-pub spec fn beats_every_answer(move: Move, view: View, list: WordList, set: TileSet) -> Bool {
+pub spec fn beats_every_answer(move: Move, view: View, agreed: Agreement) -> Bool {
   view.allows(move) and every answer: Move {
-    if is_possible(answer, move, view, set) { leads_after(move, answer, view, list) }
+    if is_possible(answer, move, view, agreed.tiles) {
+      leads_after(move, answer, view, agreed.list)
+    }
   }
 }
 
 // This looks only as far as the opponent's answer, so it's for the last move but one. It tries
 // every move, since a sure win needn't be on sharp's shortlist.
-pub fn sure_wins(view: View, list: WordList, set: TileSet) -> List<Move> {
-  claim every move: Move {
-    result.has(move) == beats_every_answer(move, view, list, set)
-  }
+pub fn sure_wins(view: View, agreed: Agreement) -> List<Move> {
+  claim every move: Move { result.has(move) == beats_every_answer(move, view, agreed) }
 
   claim never panics
   claim terminates
 
-  view.legal_moves().filter(move => is_sure_win(move, view, list, set))
+  view.legal_moves().filter(move => is_sure_win(move, view, agreed))
 }
 
-fn is_sure_win(move: Move, view: View, list: WordList, set: TileSet) -> Bool {
+fn is_sure_win(move: Move, view: View, agreed: Agreement) -> Bool {
   proved require view.allows(move)
-  claim result == beats_every_answer(move, view, list, set)
+  claim result == beats_every_answer(move, view, agreed)
 
   var after = view.sheet
   after.write(move.square, move.letter)
   squares = after.empty_squares()
   for at, square in squares {
     invariant every answer: Move {
-      if squares[..at].has(answer.square) and is_possible(answer, move, view, set) {
-        leads_after(move, answer, view, list)
+      if squares[..at].has(answer.square) and is_possible(answer, move, view, agreed.tiles) {
+        leads_after(move, answer, view, agreed.list)
       }
     }
 
     for letter in u8('A')..='Z' {
       invariant every answer: Move {
         is_done = answer.square == square and answer.letter < letter
-        if is_done and is_possible(answer, move, view, set) {
-          leads_after(move, answer, view, list)
+        if is_done and is_possible(answer, move, view, agreed.tiles) {
+          leads_after(move, answer, view, agreed.list)
         }
       }
 
-      if view.unseen(set, letter) <= 0 { continue }
+      if view.unseen(agreed.tiles, letter) <= 0 { continue }
       var last = copy after
       last.write(square, letter)
-      if score(last, view.direction, list) <= score(last, view.direction.other(), list) {
+      if score(last, view.direction, agreed.list)
+          <= score(last, view.direction.other(), agreed.list) {
         return false
       }
     }

@@ -1,5 +1,6 @@
 // Warns the player of the squares where the computer could score next. It's given a View, and never
 // a Game, so it can't see the computer's rack or the bag.
+import ./agreement { Agreement }
 import ./display { square_name }
 import ./game { Move, View }
 import ./scoring { rise, score }
@@ -108,19 +109,19 @@ fn report(found: [Threat]) -> Text {
   found.first_items(max_shown).map(threat => threat.describe()).join("\n")
 }
 
-pub fn for_sheet(view: View, list: WordList, set: TileSet) -> Text {
+pub fn for_sheet(view: View, agreed: Agreement) -> Text {
   // It's the player's turn, so the last square is theirs.
   if view.sheet.empty_count() == 1 { return report([]) }
-  report(ranked(Outlook.new(view, set), list))
+  report(ranked(Outlook.new(view, agreed.tiles), agreed.list))
 }
 
 // Shows the threats that the player would face after a move, before the computer answers.
-pub fn after_move(move: Move, view: View, list: WordList, set: TileSet) -> Text {
+pub fn after_move(move: Move, view: View, agreed: Agreement) -> Text {
   slot = view.slot_for(move)
 
   // The tile goes from the rack to the sheet. The one that would replace it is still unseen.
-  var outlook = Outlook.new(view, set)
+  var outlook = Outlook.new(view, agreed.tiles)
   _ = outlook.held.remove(slot)
   outlook.sheet.write(move.square, move.letter)
-  report(ranked(outlook, list))
+  report(ranked(outlook, agreed.list))
 }

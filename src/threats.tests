@@ -3,13 +3,12 @@ import ./duel { player_view }
 import ./duel_helpers {
   at_every_turn, built_in_duel, dense_words, gentle_duel, model_of, next_move, sparse_words, typed,
 }
-import ./helpers { list_of, rack_of, sheet_of, written }
+import ./helpers { agreed_on, list_of, rack_of, sheet_of, written }
 
 // The player scores down, so the threats are in the rows.
 fn shown(rows: Str, rack: Str, words: Str) -> Text {
-  list = list_of(words)
   view = View { sheet: sheet_of(rows), direction: :down, rack: rack_of(rack) }
-  for_sheet(view, list, TileSet.for_list(list))
+  for_sheet(view, agreed_on(words))
 }
 
 test "nothing is a threat once the computer has no turn left" {
@@ -45,10 +44,9 @@ test "a letter counts only while one of its tiles is unseen" {
 
 // The player scores down, and writes the letter at a1.
 fn shown_after(letter: Letter, rows: Str, rack: Str, words: Str) -> Text {
-  list = list_of(words)
   view = View { sheet: sheet_of(rows), direction: :down, rack: rack_of(rack) }
   move = Move { square: Square { row: 0, column: 0 }, letter }
-  after_move(move, view, list, TileSet.for_list(list))
+  after_move(move, view, agreed_on(words))
 }
 
 test "after a move, the last square is the computer's" {

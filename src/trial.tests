@@ -4,16 +4,15 @@ import ./duel_helpers {
   at_every_turn, built_in_duel, dense_words, duel_in_progress, gentle_duel, legal_move, model_of,
   sparse_words, turn_of, typed,
 }
-import ./helpers { list_of, rack_of, sheet_of }
+import ./helpers { agreed_on, rack_of, sheet_of }
 import ./sheet { Direction, Position, Sheet, Square }
 
 // Tries an A in the top row of a sheet whose other rows are all T.
 fn tried(top_row: Str, column: Position, you: Direction) -> Text {
-  list = list_of("cat cot at")
   sheet = sheet_of(top_row + " TTTTTT".repeat(5))
   view = View { sheet, direction: you, rack: rack_of("AACOOOT") }
   move = Move { square: Square { row: 0, column }, letter: 'A' }
-  for_move(move, view, list, TileSet.for_list(list))
+  for_move(move, view, agreed_on("cat cot at"))
 }
 
 test "the one square that a move leaves can be a threat" {
