@@ -2,7 +2,7 @@
 // Game, so it can't see the computer's rack or the bag.
 import ./display { line_name, square_name }
 import ./game { Move, View }
-import ./scoring { Rise, Span, is_in_best_set, rise, score }
+import ./scoring { Rise, Span, is_in_best_set, rise, true_rise }
 import ./sheet { Direction, Letter, Position, Sheet, Square, blank, line_size }
 import ./word_list { WordList }
 
@@ -31,8 +31,8 @@ spec fn Plan.is_true(self, view: View, list: WordList) -> Bool {
   (before, after, you) = (view.sheet, with_moves(view.sheet, @moves), view.direction)
   view.allows_all(@moves)
     and @your_rise > 0
-    and @your_rise == score(after, you, list) - score(before, you, list)
-    and @computer_rise == score(after, you.other(), list) - score(before, you.other(), list)
+    and @your_rise == true_rise(before, after, you, list)
+    and @computer_rise == true_rise(before, after, you.other(), list)
 }
 
 // It's the player's turn, so they get the odd square.

@@ -4,6 +4,7 @@ import ./duel_helpers {
   at_every_turn, built_in_duel, dense_words, gentle_duel, model_of, small_duel, sparse_words,
 }
 import ./helpers { list_of, rack_of, sheet_of }
+import ./scoring { score }
 
 fn across(rows: Str, rack: Str) -> View {
   View { sheet: sheet_of(rows), direction: :across, rack: rack_of(rack) }

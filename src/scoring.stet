@@ -210,9 +210,14 @@ spec fn first_lines_score(count: Edge, sheet: Sheet, direction: Direction, list:
 // A total is at most 90, for six lines of 15 points.
 pub type Rise = Int where -90 <= it <= 90
 
-// Returns how much a side's total goes up from one sheet to another.
+// How much a side's total goes up from one sheet to another, in the terms that the claims use.
+pub spec fn true_rise(before: Sheet, after: Sheet, direction: Direction, list: WordList) -> Int {
+  score(after, direction, list) - score(before, direction, list)
+}
+
+// Works that out from just the lines that changed.
 pub fn rise(before: Sheet, after: Sheet, direction: Direction, list: WordList) -> Rise {
-  claim result == score(after, direction, list) - score(before, direction, list)
+  claim result == true_rise(before, after, direction, list)
 
   var total = 0
   for number in 0..line_size {

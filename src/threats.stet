@@ -3,16 +3,24 @@
 import ./agreement { Agreement }
 import ./display { square_name }
 import ./game { Move, View }
-import ./scoring { rise, score }
+import ./scoring { rise, true_rise }
 import ./sheet { Direction, Letter, Sheet, Square, blank, spelled }
-import ./tiles { TileSet }
+import ./tiles { TileSet, alphabet_size }
 import ./word_list { WordList }
 
 const max_shown = 5
+const no_threats = "No threats."
 
 // The sheet that the computer would write on, the letters that it may have, and the player's tiles.
-data Outlook { sheet: Sheet, computer: Direction, unseen: List<Letter>, held: List<Letter> }
-  where not held.is_empty()
+pub type Outlook {
+  pub readonly sheet: Sheet,
+  computer: Direction,
+  unseen: List<Letter>,
+  held: List<Letter>,
+} where not held.is_empty()
+
+// What a letter would add to the computer's total, if it were written in one square.
+data LetterRise { letter: Letter, rise: Int }
 
 // Letters that would each raise the computer's total by the same amount in one square.
 data Outcome { rise: Int, letters: List<Letter> }
@@ -30,17 +38,45 @@ fn Outlook.new(view: View, set: TileSet) -> Outlook {
   Outlook { sheet: view.sheet, computer: view.direction.other(), unseen, held: view.rack[..] }
 }
 
-// What one more letter adds to the computer's total.
-spec fn Outlook.gift(self, square: Square, letter: Letter, list: WordList) -> Int {
-  score(@sheet.with_letter(square, letter), @computer, list) - score(@sheet, @computer, list)
+// The outlook after a move of the player's, before the computer answers. Fails with the game's
+// refusal if the move isn't legal.
+pub fn Outlook.after_move(move: Move, view: View, set: TileSet) -> Outlook {
+  claim succeeds == view.allows(move)
+  claim if succeeds { result.sheet == view.after(move).sheet }
+
+  slot = view.slot_for(move)
+
+  // The tile goes from the rack to the sheet. The one that would replace it is still unseen.
+  var outlook = Outlook.new(view, set)
+  _ = outlook.held.remove(slot)
+  outlook.sheet.write(move.square, move.letter)
+  outlook
 }
 
-fn computer_rise(square: Square, letter: Letter, outlook: Outlook, list: WordList) -> Int {
-  require outlook.sheet.at(square) == blank
+// What one more letter adds to the computer's total.
+spec fn Outlook.rise_with(self, square: Square, letter: Letter, list: WordList) -> Int {
+  true_rise(@sheet, @sheet.with_letter(square, letter), @computer, list)
+}
 
-  var after = outlook.sheet
-  after.write(square, letter)
-  rise(outlook.sheet, after, outlook.computer, list)
+// Tries each letter in a square, in alphabetical order.
+fn Outlook.rises_at(self, square: Square, list: WordList) -> List<LetterRise> {
+  require @sheet.at(square) == blank
+  claim result.size == alphabet_size and every at, entry in result {
+    entry.letter == 'A' + at and entry.rise == @rise_with(square, entry.letter, list)
+  }
+
+  var rises = List<LetterRise>()
+  for letter in u8('A')..='Z' {
+    invariant rises.size == letter - 'A' and every at, entry in rises {
+      entry.letter == 'A' + at and entry.rise == @rise_with(square, entry.letter, list)
+    }
+
+    var after = @sheet
+    after.write(square, letter)
+    rises.push(LetterRise { letter, rise: rise(@sheet, after, @computer, list) })
+  }
+
+  rises
 }
 
 fn threat_at(square: Square, outlook: Outlook, list: WordList) -> Threat? {
@@ -48,42 +84,31 @@ fn threat_at(square: Square, outlook: Outlook, list: WordList) -> Threat? {
 
   // The threat isn't overstated: a tile that the computer may have would give it that much.
   claim if result is some(threat) {
-    threat.square == square
-      and any letter in outlook.unseen { outlook.gift(square, letter, list) == threat.worst.rise }
+    threat.square == square and any letter in outlook.unseen {
+      outlook.rise_with(square, letter, list) == threat.worst.rise
+    }
   }
 
   // Each letter that's offered as a block is the player's, and gives the computer less.
   claim if result is some(threat) and threat.block is some(block) {
     every letter in block.letters {
-      outlook.held.has(letter) and outlook.gift(square, letter, list) < threat.worst.rise
+      outlook.held.has(letter) and outlook.rise_with(square, letter, list) < threat.worst.rise
     }
   }
 
-  var unseen = List<(Letter, Int)>(), held = List<(Letter, Int)>()
-  for letter in u8('A')..='Z' {
-    invariant if outlook.held[0] < letter { not held.is_empty() }
-    invariant every (tile, gift) in unseen {
-      outlook.unseen.has(tile) and gift == outlook.gift(square, tile, list)
-    }
-
-    invariant every (tile, gift) in held {
-      outlook.held.has(tile) and gift == outlook.gift(square, tile, list)
-    }
-
-    points = computer_rise(square, letter, outlook, list)
-    if outlook.unseen.has(letter) { unseen.push((letter, points)) }
-    if outlook.held.has(letter) { held.push((letter, points)) }
-  }
-
-  most = try unseen.map(((_, points)) => points).max()
+  rises = outlook.rises_at(square, list)
+  unseen_rises = rises.filter(entry => outlook.unseen.has(entry.letter))
+  most = try unseen_rises.map(entry => entry.rise).max()
   if most <= 0 { return none }
-  least = held.map(((_, points)) => points).min() else panic("a rack is never empty")
-  block = if least < most { outcome_of(held, least) } else { none }
-  Threat { square, worst: outcome_of(unseen, most), block }
+
+  held_rises = rises.filter(entry => outlook.held.has(entry.letter))
+  least = held_rises.map(entry => entry.rise).min() else panic("a rack is never empty")
+  block = if least < most { outcome_of(held_rises, least) } else { none }
+  Threat { square, worst: outcome_of(unseen_rises, most), block }
 }
 
-fn outcome_of(rises: [(Letter, Int)], wanted: Int) -> Outcome {
-  letters = rises.filter(((_, points)) => points == wanted).map(((letter, _)) => letter)
+fn outcome_of(rises: [LetterRise], wanted: Int) -> Outcome {
+  letters = rises.filter(entry => entry.rise == wanted).map(entry => entry.letter)
   Outcome { rise: wanted, letters }
 }
 
@@ -104,24 +129,14 @@ fn Threat.describe(self) -> Text {
   "{square_name(@square)}: {worst}; {advice}"
 }
 
-fn report(found: [Threat]) -> Text {
-  if found.is_empty() { return "No threats." }
+pub fn Outlook.report(self, list: WordList) -> Text {
+  found = ranked(self, list)
+  if found.is_empty() { return no_threats }
   found.first_items(max_shown).map(threat => threat.describe()).join("\n")
 }
 
 pub fn for_sheet(view: View, agreed: Agreement) -> Text {
   // It's the player's turn, so the last square is theirs.
-  if view.sheet.empty_count() == 1 { return report([]) }
-  report(ranked(Outlook.new(view, agreed.tiles), agreed.list))
-}
-
-// Shows the threats that the player would face after a move, before the computer answers.
-pub fn after_move(move: Move, view: View, agreed: Agreement) -> Text {
-  slot = view.slot_for(move)
-
-  // The tile goes from the rack to the sheet. The one that would replace it is still unseen.
-  var outlook = Outlook.new(view, agreed.tiles)
-  _ = outlook.held.remove(slot)
-  outlook.sheet.write(move.square, move.letter)
-  report(ranked(outlook, agreed.list))
+  if view.sheet.empty_count() == 1 { return no_threats }
+  Outlook.new(view, agreed.tiles).report(agreed.list)
 }

@@ -4,6 +4,7 @@ import ./duel_helpers {
   at_every_turn, built_in_duel, dense_words, gentle_duel, model_of, next_move, sparse_words, typed,
 }
 import ./helpers { agreed_on, list_of, rack_of, sheet_of, written }
+import ./scoring { score }
 
 // The player scores down, so the threats are in the rows.
 fn shown(rows: Str, rack: Str, words: Str) -> Text {
@@ -46,7 +47,8 @@ test "a letter counts only while one of its tiles is unseen" {
 fn shown_after(letter: Letter, rows: Str, rack: Str, words: Str) -> Text {
   view = View { sheet: sheet_of(rows), direction: :down, rack: rack_of(rack) }
   move = Move { square: Square { row: 0, column: 0 }, letter }
-  after_move(move, view, agreed_on(words))
+  agreed = agreed_on(words)
+  Outlook.after_move(move, view, agreed.tiles).report(agreed.list)
 }
 
 test "after a move, the last square is the computer's" {

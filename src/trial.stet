@@ -3,16 +3,15 @@
 import ./agreement { Agreement }
 import ./display { square_name }
 import ./game { Move, View }
-import ./scoring { rise, score }
-import ./threats
+import ./scoring { rise, true_rise }
+import ./threats { Outlook }
 import ./word_list { WordList }
 
 // The text's first line names the move, and says what that letter alone adds to each total.
 pub spec fn gives_rises(text: [u8], move: Move, view: View, list: WordList) -> Bool {
-  (before, after, you) =
-    (view.sheet, view.sheet.with_letter(move.square, move.letter), view.direction)
-  yours = score(after, you, list) - score(before, you, list)
-  theirs = score(after, you.other(), list) - score(before, you.other(), list)
+  after = view.after(move).sheet
+  yours = true_rise(view.sheet, after, view.direction, list)
+  theirs = true_rise(view.sheet, after, view.direction.other(), list)
   text.starts_with(
     "{Char(move.letter)} at {square_name(move.square)}: you +{yours}, computer +{theirs}\n"
   )
@@ -23,11 +22,9 @@ pub fn for_move(move: Move, view: View, agreed: Agreement) -> Text {
   claim succeeds == view.allows(move)
   claim if succeeds { gives_rises(result, move, view, agreed.list) }
 
-  _ = view.slot_for(move)
-  var after = view.sheet
-  after.write(move.square, move.letter)
-  yours = rise(view.sheet, after, view.direction, agreed.list)
-  theirs = rise(view.sheet, after, view.direction.other(), agreed.list)
+  outlook = Outlook.after_move(move, view, agreed.tiles)
+  yours = rise(view.sheet, outlook.sheet, view.direction, agreed.list)
+  theirs = rise(view.sheet, outlook.sheet, view.direction.other(), agreed.list)
   "{Char(move.letter)} at {square_name(move.square)}: you +{yours}, computer +{theirs}\n"
-    + threats.after_move(move, view, agreed)
+    + outlook.report(agreed.list)
 }
