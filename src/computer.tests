@@ -1,6 +1,6 @@
 import ./duel_helpers { built_in_duel }
 import ./game { Game }
-import ./helpers { agreed_on, rack_of, sheet_of }
+import ./helpers { Word, agreed_on, rack_of, sheet_of, with_fillers }
 import ./scoring { score }
 import ./sheet { Letter, Square, spelled }
 import ./word_list { WordList }
@@ -38,8 +38,7 @@ test "it spoils a long word, unless it's gentle" {
 
 test "it spends no turn on spoiling a word that no tile is left to finish" {
   // The fillers leave Z with one tile. Once that's gone, OH is all that Across can hope for.
-  fillers = "abcdefghijklmnop".chars.map(letter => "ss{letter}sss").join(" ")
-  computer = Computer.new(each(:steady, :sharp), agreed_on("enzyme oh {fillers}"))
+  computer = Computer.new(each(:steady, :sharp), agreed_on(with_fillers("enzyme oh")))
   corner = each("S", "Z")
   drawn = sheet_of("EN.YME O.ABCD SSSSSS SSSSSS SSSSSS SSSSS{corner}")
   move = computer.choose(View { sheet: drawn, direction: :down, rack: rack_of("SSSSSSS") })
@@ -58,8 +57,6 @@ fn margin(across: Computer, down: Computer, agreed: Agreement, seed: Int) -> Int
   expect across.choose(game.view(:across)) is none
   score(game.sheet, :across, agreed.list) - score(game.sheet, :down, agreed.list)
 }
-
-type Word = List<Letter> where 2 <= it.size <= 6
 
 test "it finishes a game with any list" (word: Word, level: Level, seed: Int) {
   set_time_limit(120s)

@@ -3,7 +3,7 @@ import ./duel { player_view }
 import ./duel_helpers {
   at_every_turn, built_in_duel, duel_in_progress, gentle_duel, model_of, small_list, sparse_words,
 }
-import ./helpers { agreed_on, line_of, list_of, slow_points, slow_scores }
+import ./helpers { agreed_on, every_ab_line, line_of, list_of, slow_is_in_best_set, slow_points }
 import ./sheet { Direction, Square }
 import ./tiles { TileSet }
 
@@ -111,7 +111,7 @@ fn slow_missing(word: Str, line: Str, words: [Text]) -> Int? {
     after = "{line[..end - word.size]}{word}{line[end..]}"
     changed = [0, 1, 2, 3, 4, 5].filter(at => after[at] != line[at])
     if changed.all(at => line[at] == '.') and slow_points(after, words) > slow_points(line, words) {
-      if slow_scores(after, end - word.size, end, words) { needs.push(changed.size) }
+      if slow_is_in_best_set(after, end - word.size, end, words) { needs.push(changed.size) }
     }
   }
 
@@ -122,8 +122,7 @@ test "every line of two letters is offered just the words that would score and i
   words = each("AA AB BAB", "ABA ABBA BA BABAB BBBAAB").words().map(word => "{word}")
   list = list_of(words.join(" "))
   supply = TileSet.for_list(list).full_supply()
-  for code in 0..729 {
-    text = code.to_radix(3, 6).replace("0", ".").replace("1", "A").replace("2", "B")
+  for text in every_ab_line() {
     expected = words.filter_map(word => {
       slow_missing(word, text, words).map(missing => Fit { word, missing })
     })

@@ -1,6 +1,6 @@
 import ./duel { player_view }
 import ./duel_helpers { at_every_turn, built_in_duel, gentle_duel, model_of, sparse_words }
-import ./helpers { agreed_on, line_of, list_of, sheet_of }
+import ./helpers { AbWord, ab_texts, agreed_on, every_ab_line, line_of, list_of, sheet_of }
 import ./scoring { best_reading }
 import ./word_list { WordList }
 
@@ -62,14 +62,6 @@ test "a square with a dot may still score at once" {
     """
 }
 
-// With only two letters, generated words often overlap.
-type Mark = a | b
-type Word = List<Mark> where 2 <= it.size <= 6
-
-fn texts_of(words: [Word]) -> List<Text> {
-  words.map(word => word.map(mark => mark.name).join("").upper_ascii())
-}
-
 fn could_cover(word: Str, line: Str, at: Int) -> Bool {
   for start in 0..=line.size - word.size {
     var fits = start <= at < start + word.size
@@ -83,13 +75,12 @@ fn could_cover(word: Str, line: Str, at: Int) -> Bool {
   false
 }
 
-test "the index agrees with a search of the list" (first: Word, more: List<Word>) {
-  words = texts_of([first] + more)
+test "the index agrees with a search of the list" (first: AbWord, more: List<AbWord>) {
+  words = ab_texts([first] + more)
   list = list_of(words.join(" "))
   index = index_of(words.join(" "))
   supply = index.tiles.full_supply()
-  for code in 0..729 {
-    text = code.to_radix(3, 6).replace("0", ".").replace("1", "A").replace("2", "B")
+  for text in every_ab_line() {
     line = line_of(text)
     if not line.has(blank) {
       expect index.prospect(line, supply) == F64(best_reading(line, list).points)

@@ -1,4 +1,4 @@
-import ./helpers { line_of, list_of, sheet_of, slow_points }
+import ./helpers { AbWord, ab_texts, every_ab_line, line_of, list_of, sheet_of, slow_points }
 
 // Returns the scoring words and their total, as in "CAT DOG 6".
 fn scored(text: Str, words: Str) -> Text {
@@ -54,17 +54,10 @@ test "a rise leaves out the points that a longer word takes over" {
   expect rise(before, after, :down, list) == 2
 }
 
-// With only two letters, generated words often overlap.
-type Mark = a | b
-type Word = List<Mark> where 2 <= it.size <= 6
-
-fn spelled(marks: [Mark]) -> Text { marks.map(mark => mark.name).join("").upper_ascii() }
-
-test "a line scores as much as the best way to cut it" (first: Word, more: List<Word>) {
-  words = [spelled(first)] + more.map(word => spelled(word))
+test "a line scores as much as the best way to cut it" (first: AbWord, more: List<AbWord>) {
+  words = ab_texts([first] + more)
   list = list_of(words.join(" "))
-  for code in 0..729 {
-    text = code.to_radix(3, 6).replace("0", ".").replace("1", "A").replace("2", "B")
+  for text in every_ab_line() {
     expect best_reading(line_of(text), list).points == slow_points(text, words)
   }
 }

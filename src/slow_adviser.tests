@@ -1,6 +1,6 @@
 // A slow model of `check`, `promise`, `fits`, `plan`, `threats` and `try`. It shares no code with
 // the game.
-import ./helpers { slow_points, slow_scores }
+import ./helpers { slow_points, slow_is_in_best_set }
 
 // The squares are in reading order, and `tiles` is the whole set.
 pub data SlowAdviser {
@@ -85,7 +85,7 @@ pub fn SlowAdviser.fits(self, is_row: Bool, number: Int) -> Set<Text> {
   line = @line(is_row, number)
   better = @endings(line).filter(ending => {
     slow_points(ending.after, @words) > slow_points(line, @words)
-      and slow_scores(ending.after, ending.start, ending.start + ending.word.size, @words)
+      and slow_is_in_best_set(ending.after, ending.start, ending.start + ending.word.size, @words)
   })
 
   Set.of(better.map(ending => ending.word))
@@ -112,7 +112,7 @@ fn SlowAdviser.plan_at(self, word: Str, number: Int, start: Int) -> SlowPlan? {
   if 2 * moves.size - 1 > copies(@squares, '.') { return none }
 
   line = after.line(@is_across, number)
-  if not slow_scores(line, start, start + word.size, @words) { return none }
+  if not slow_is_in_best_set(line, start, start + word.size, @words) { return none }
 
   yours = after.total(@is_across) - @total(@is_across)
   if yours == 0 { return none }

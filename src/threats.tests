@@ -3,14 +3,15 @@ import ./duel { player_view }
 import ./duel_helpers {
   at_every_turn, built_in_duel, dense_words, gentle_duel, model_of, next_move, sparse_words, typed,
 }
-import ./helpers { agreed_on, list_of, rack_of, sheet_of, written }
+import ./helpers { agreed_on, list_of, rack_of, sheet_of, with_fillers, written }
 import ./scoring { score }
 
 // The player scores down, so the threats are in the rows.
-fn shown(rows: Str, rack: Str, words: Str) -> Text {
-  view = View { sheet: sheet_of(rows), direction: :down, rack: rack_of(rack) }
-  for_sheet(view, agreed_on(words))
+fn down(rows: Str, rack: Str) -> View {
+  View { sheet: sheet_of(rows), direction: :down, rack: rack_of(rack) }
 }
+
+fn shown(rows: Str, rack: Str, words: Str) -> Text { for_sheet(down(rows, rack), agreed_on(words)) }
 
 test "nothing is a threat once the computer has no turn left" {
   rows = "C.TTTT" + " TTTTTT".repeat(4)
@@ -26,14 +27,13 @@ test "a block gives the least that it can, which may be points but not the whole
 
 test "a letter that would give more than the threat is no block" {
   // The fillers leave Z with seven tiles, and the player holds them all.
-  words = "zoo to zzzzzz " + "abcdefghijklmnp".chars.map(letter => "ss{letter}sss").join(" ")
+  words = with_fillers("zoo to zzzzzz")
+  expect agreed_on(words).tiles.count('Z') == 7
   expect shown(".OO", "ZZZZZZZ", words) == "a1: computer +1 with T; you have no block"
 }
 
 // The fillers leave Z with one tile.
-fn words_with_one_z() -> Text {
-  "zoo to " + "abcdefghijklmnop".chars.map(letter => "ss{letter}sss").join(" ")
-}
+fn words_with_one_z() -> Text { with_fillers("zoo to") }
 
 test "a letter counts only while one of its tiles is unseen" {
   words = words_with_one_z()
@@ -43,12 +43,10 @@ test "a letter counts only while one of its tiles is unseen" {
   expect shown(rows, rack, words) == "a1: computer +1 with T; block with S (computer +0)"
 }
 
-// The player scores down, and writes the letter at a1.
+// The player writes the letter at a1.
 fn shown_after(letter: Letter, rows: Str, rack: Str, words: Str) -> Text {
-  view = View { sheet: sheet_of(rows), direction: :down, rack: rack_of(rack) }
-  move = Move { square: Square { row: 0, column: 0 }, letter }
-  agreed = agreed_on(words)
-  Outlook.after_move(move, view, agreed.tiles).report(agreed.list)
+  (move, agreed) = (Move { square: Square { row: 0, column: 0 }, letter }, agreed_on(words))
+  Outlook.after_move(move, down(rows, rack), agreed.tiles).report(agreed.list)
 }
 
 test "after a move, the last square is the computer's" {

@@ -1,4 +1,4 @@
-import ./helpers { list_of }
+import ./helpers { Word, list_from, list_of }
 import ./sheet { spelled }
 
 test "the tiles follow the list's letters" {
@@ -11,17 +11,14 @@ test "even the rarest letter gets a tile" {
   expect TileSet.for_list(list_of("{words} ze")).count('Z') == 1
 }
 
-type Word = List<Letter> where 2 <= it.size <= 6
-
 test "any list gives at least 100 tiles" (first: Word, more: List<Word>) {
-  words = ([first] + more).map(word => spelled(word))
-  set = TileSet.for_list(list_of(words.join(" ")))
+  set = TileSet.for_list(list_from([first] + more))
   expect 100 <= set.size() < 126
   expect set.letters().size == set.size()
 }
 
 test "each letter has its share of 100 tiles, rounded up" (first: Word, more: List<Word>) {
-  list = list_of(([first] + more).map(word => spelled(word)).join(" "))
+  list = list_from([first] + more)
   used = list.words.keys().join("")
   tiles = TileSet.for_list(list).letters()
   for letter in u8('A')..='Z' {
