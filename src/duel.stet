@@ -1,6 +1,6 @@
 // A game between the player and the computer, as a conversation: a line comes in, and text goes
 // out.
-part secrecy
+part duel_proofs
 
 import ./agreement { Agreement }
 import ./command { Command }
@@ -68,6 +68,11 @@ spec fn Duel.computer_view(self) -> View { @game.view(@you.other()) }
 
 spec fn Duel.accepts(self, move: Move) -> Bool { @game.view(@you).allows(move) }
 
+spec fn asks_for_advice(line: [u8]) -> Bool {
+  Command.parse(line) returns command
+    and command is :plan | :plan_line(_, _) | :threats | :try_move(_)
+}
+
 // The sheet once the computer has made the move that it chooses from a view, if there is one.
 spec fn sheet_with_choice(computer: Computer, view: View) -> Sheet {
   if computer.choose(view) is some(move) { view.after(move).sheet } else { view.sheet }
@@ -96,7 +101,7 @@ pub fn Duel.begin(edit self) -> Text {
 
   claim never panics except [display.marked_line, display.message, display.side_by_side]
 
-  paragraphs([help, "You score {@you.name}.", @let_computer_write(), @position()])
+  paragraphs([help, "You score {@you.name}.", @let_computer_write(), @drawn_sheet()])
 }
 
 // Carries out a line that the player typed, and returns what to show them.
@@ -139,7 +144,7 @@ pub fn Duel.respond(edit self, line: [u8]) -> Text {
   command = Command.parse(line) catch mistake { return mistake.message }
   match command {
     :write(move) => @write(move)
-    :sheet => @position()
+    :sheet => @drawn_sheet()
     :promise => display.promise_maps(@game.sheet, @you, @computer.index)
     :check(word) => lookup.check(word, @agreed)
     :fits(direction, number) => {
@@ -153,16 +158,6 @@ pub fn Duel.respond(edit self, line: [u8]) -> Text {
     :try_move(move) => @try_move(move)
     :help => help
     :quit => @quit()
-  }
-}
-
-// Trying a move that the game would refuse gets the same reply as making it.
-pub proof fn try_refuses_as_the_game_does(duel: Duel, tried: [u8], made: [u8]) {
-  require duel.game.turn == duel.you
-  claim if Command.parse(tried) returns :try_move(move) and not duel.accepts(move) {
-    if Command.parse(made) returns :write(same) and same == move {
-      duel.reply_to(tried) == duel.reply_to(made)
-    }
   }
 }
 
@@ -187,7 +182,7 @@ fn Duel.write(edit self, move: Move) -> Text {
 
   @game.play(move) catch refusal { return explain(refusal, move) }
   @latest = move.square
-  paragraphs([@let_computer_write(), @position()])
+  paragraphs([@let_computer_write(), @drawn_sheet()])
 }
 
 fn Duel.try_move(self, move: Move) -> Text {
@@ -213,7 +208,8 @@ fn Duel.let_computer_write(edit self) -> Text {
   "The computer writes {Char(move.letter)} at {display.square_name(move.square)}."
 }
 
-fn Duel.position(self) -> Text {
+// Draws the sheet with its readings, and the verdict once it's full.
+fn Duel.drawn_sheet(self) -> Text {
   claim if @game.sheet.is_full() { @names_winner(result) }
 
   shown = display.readings(@game.sheet, @latest, @you, @agreed.list)

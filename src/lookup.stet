@@ -54,6 +54,7 @@ fn improvements(line: Line, list: WordList, supply: Supply) -> List<Fit> {
     if needs.min() is some(missing) { found.push(Fit { word: word.utf8_lossy(), missing }) }
   }
 
+  // Ties stay in alphabetical order, since the list is in that order and the sort is stable.
   found.sorted_by(fit => (fit.missing, -fit.word.size))
 }
 

@@ -111,7 +111,11 @@ pub fn Sheet.empty_count(self) -> Int {
   @rows.sum(row => row.count(byte => byte == blank))
 }
 
-pub fn Sheet.is_full(self) -> Bool { @empty_squares().is_empty() }
+pub fn Sheet.is_full(self) -> Bool {
+  claim result == every square: Square { @at(square) != blank }
+
+  @empty_count() == 0
+}
 
 // Every letter of the earlier sheet is still in its place.
 pub spec fn Sheet.keeps_letters_of(self, earlier: Sheet) -> Bool {

@@ -1,4 +1,5 @@
-// Proves that a rack stays hidden, by comparing two duels that differ only in the hidden tiles.
+// The proofs that compare two of a duel's moves or replies. Most show that a rack stays hidden, by
+// comparing duels that differ only in the hidden tiles.
 part of duel
 
 // The computer's move depends on nothing in the game but its own view of it.
@@ -39,11 +40,6 @@ pub proof fn answer_ignores_your_rack(duel: Duel, other_game: Game, line: [u8]) 
   }
 }
 
-spec fn asks_for_advice(line: [u8]) -> Bool {
-  Command.parse(line) returns command
-    and command is :plan | :plan_line(_, _) | :threats | :try_move(_)
-}
-
 // Advice is the same whatever the computer's rack and the bag hold.
 pub proof fn advice_uses_only_your_view(duel: Duel, other_game: Game, line: [u8]) {
   require duel.game.turn == duel.you and other_game.turn == duel.you
@@ -71,5 +67,15 @@ pub proof fn refusal_ignores_its_rack(duel: Duel, other_game: Game, line: [u8]) 
   claim duel.prompt() == other.prompt()
   claim if Command.parse(line) returns :write(move) and not duel.accepts(move) {
     duel.reply_to(line) == other.reply_to(line)
+  }
+}
+
+// Trying a move that the game would refuse gets the same reply as making it.
+pub proof fn try_refuses_as_the_game_does(duel: Duel, tried: [u8], made: [u8]) {
+  require duel.game.turn == duel.you
+  claim if Command.parse(tried) returns :try_move(move) and not duel.accepts(move) {
+    if Command.parse(made) returns :write(same) and same == move {
+      duel.reply_to(tried) == duel.reply_to(made)
+    }
   }
 }
