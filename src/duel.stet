@@ -201,6 +201,12 @@ fn Duel.computer_move(self) -> Move? { @computer.choose(@game.view(@you.other())
 
 // Plays the computer's move if it has one, and says what it was.
 fn Duel.let_computer_write(edit self) -> Text {
+  claim if old @game.turn == @you {
+    @game == old @game
+  } else {
+    @game.sheet == sheet_with_choice(@computer, (old self).computer_view())
+  }
+
   if @game.turn == @you { return "" }
   move = @computer_move() else return ""
   @game.play(move) catch _ { panic("the computer chooses only legal moves") }

@@ -94,10 +94,16 @@ pub fn Sheet.line(self, direction: Direction, number: Position) -> Line {
 // Returns the empty squares in reading order.
 pub fn Sheet.empty_squares(self) -> List<Square> {
   claim every square: Square { result.has(square) == (@at(square) == blank) }
+  claim result.size == @squares_with(blank)
 
   var squares = List<Square>()
   for row in 0..line_size {
+    invariant squares.size == @rows[..row].sum(line => line.count_of(blank))
+
+    spec above = squares.size
     for column in 0..line_size {
+      invariant squares.size == above + @rows[row][..column].count_of(blank)
+
       if @rows[row][column] == blank { squares.push(Square { row, column }) }
     }
   }
@@ -112,7 +118,7 @@ pub fn Sheet.empty_count(self) -> Int {
 }
 
 pub fn Sheet.is_full(self) -> Bool {
-  claim result == every square: Square { @at(square) != blank }
+  claim result == @empty_squares().is_empty()
 
   @empty_count() == 0
 }

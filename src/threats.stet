@@ -102,6 +102,7 @@ fn threat_at(square: Square, outlook: Outlook, list: WordList) -> Threat? {
   if most <= 0 { return none }
 
   held_rises = rises.filter(entry => outlook.held.has(entry.letter))
+  prove held_rises.has(rises[outlook.held[0] - 'A'])
   least = held_rises.map(entry => entry.rise).min() else panic("a rack is never empty")
   block = if least < most { outcome_of(held_rises, least) } else { none }
   Threat { square, worst: outcome_of(unseen_rises, most), block }
