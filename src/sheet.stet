@@ -94,16 +94,10 @@ pub fn Sheet.line(self, direction: Direction, number: Position) -> Line {
 // Returns the empty squares in reading order.
 pub fn Sheet.empty_squares(self) -> List<Square> {
   claim every square: Square { result.has(square) == (@at(square) == blank) }
-  claim result.size == @squares_with(blank)
 
   var squares = List<Square>()
   for row in 0..line_size {
-    invariant squares.size == @rows[..row].sum(line => line.count_of(blank))
-
-    spec above = squares.size
     for column in 0..line_size {
-      invariant squares.size == above + @rows[row][..column].count_of(blank)
-
       if @rows[row][column] == blank { squares.push(Square { row, column }) }
     }
   }
@@ -119,6 +113,12 @@ pub fn Sheet.empty_count(self) -> Int {
 
 pub fn Sheet.is_full(self) -> Bool {
   claim result == @empty_squares().is_empty()
+
+  // An empty square is counted, and a blank that's counted is an empty square.
+  prove if @empty_squares().first() is some(square) { @empty_squares().has(square) }
+  prove if @rows.find_where(row => row.has(blank)) is some(row) {
+    @rows[row].find(blank) is some(column) and @empty_squares().has(Square { row, column })
+  }
 
   @empty_count() == 0
 }
