@@ -172,6 +172,22 @@ test "a bad list or option stops the program before the game starts" with scenar
   })
 }
 
+const readme: [u8] = embed "../README.md"
+
+test "the game in README.md runs exactly as it's shown" with scenarios {
+  with_tool(() => {
+    text = readme.utf8_lossy()
+    [_, session, _, later_moves, _, ending, _] =
+      text.split_text("```\n").list() else panic("README.md should have three fenced blocks")
+    typed = session.lines().filter_map(line => line.strip_prefix("> "))
+    printed = session.lines().filter(line => not line.starts_with("> "))
+    input = (typed + later_moves.words().list()).join("\n")
+    output = run_command("--seed 7", input).stdout
+    expect text.contains("crossed-letter --seed 7\n") and not typed.is_empty()
+    expect output.contains(printed.join("\n")) and output.ends_with(ending)
+  })
+}
+
 // Keeps its own sheet from what's typed and printed. It shares no code with the game.
 type Referee { squares: [u8; 36] = ['.'; 36] }
 
